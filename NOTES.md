@@ -1,0 +1,22 @@
+# Notes
+
+## Open questions
+SPEC.md is a short brief. These are the readings that matter most, should the owner want others.
+
+- **May a candidate stay honest?** Not to the end. There's no passing, meetings are limited, and the
+  campaign outlasts what the budget and the land can cover. In trial games where passing was free,
+  nobody sensible ever contradicted themselves.
+- **Which pledges are "involved" when money runs out?** All of that candidate's money pledges that
+  the club has heard, once those add up to more than the budget. The club doesn't wait for one that
+  it hasn't heard of, and doesn't hold that one against anybody.
+- **Where does a member of two clubs vote?** With one of them, their home club, and by its opinion
+  alone. In the other they only carry news.
+
+## Rules that must always hold
+1. A club never punishes me for a contradiction until it has heard every pledge in it.
+2. My pledges conflict exactly when they need more money than the budget, or one plot twice.
+3. A club only hears of a pledge from the candidate, from a member it shares with a club that has
+   heard, or at a meeting with such a club.
+4. Every voter is counted once, and the reasons given for a club's vote add up to it.
+5. Each baby is kissed once, and nobody promises anything until the babies have run out.
+6. The computer plays by my rules, and times its contradictions for after polling day if it can.

@@ -1,0 +1,3 @@
+# Promises After the Babies
+
+A campaign duel for the terminal. See SPEC.md.

@@ -1,5 +1,6 @@
 // Invents a town from a seed.
 import random
+import ./causes { Cause, Plot, Price, Project }
 import ./town { Club, Town, Voter, club_count }
 
 // All that's fixed before the campaign begins.
@@ -7,6 +8,7 @@ pub data Setup {
   name: Text,
   town: Town,
   layout: List<Club>,  // The map's top row from left to right, and then its bottom row.
+  causes: List<Cause>,
 }
 
 pub const row_size = club_count / 2
@@ -20,7 +22,7 @@ pub fn invent(seed: u64) -> Setup {
   layout = shuffled(edit rng, Club.all)
   var voters = invent_voters(edit rng)
   share_members(edit rng, layout, edit voters)
-  Setup { name, town: Town(voters), layout }
+  Setup { name, town: Town(voters), layout, causes: invent_causes(edit rng) }
 }
 
 // Each club's leanings are spread evenly, so it starts out split down the middle. Just one club
@@ -57,6 +59,24 @@ fn share_members(edit rng: random.Rng, layout: [Club], edit voters: List<Voter>)
       voters[at].second = second
     }
   }
+}
+
+// No three of these fit in the budget.
+const prices: List<Price> = [30, 40, 40, 40, 50, 50, 60, 70]
+
+fn invent_causes(edit rng: random.Rng) -> List<Cause> {
+  price_by_club = shuffled(edit rng, prices)
+  plot_by_club = shuffled(edit rng, List.filled_by(club_count, at => Plot.all[at % Plot.all.size]))
+  Project.all.map(project => {
+    ally = pick(edit rng, Club.all.filter(club => club != project.club))
+    if project.takes_land {
+      plot = plot_by_club[Int(project.club)]
+      Cause { project, cost: :land(plot), delight: rng.between(3, 5), ally }
+    } else {
+      price = price_by_club[Int(project.club)]
+      Cause { project, cost: :money(price), delight: price / 10, ally }
+    }
+  })
 }
 
 fn pick<T: Copy>(edit rng: random.Rng, choices: [T]) -> T { choices[rng.below(choices.size)] }

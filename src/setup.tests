@@ -20,3 +20,9 @@ test "gossip can get from any club to any other" (seed: u64) {
 
   expect reached.size == club_count
 }
+
+test "every project is on offer once, and pleases two clubs" (seed: u64) {
+  offered = invent(seed).causes
+  expect offered.map(cause => cause.project) == Project.all
+  expect offered.all(cause => Club.all.count(club => cause.points_from(club) > 0) == 2)
+}

@@ -1,0 +1,123 @@
+// The pledges that have been made, and which clubs have heard of them.
+//
+// Only `announce`, `hold_meeting` and `pass_night` can change who has heard what.
+import ./causes { Cause }
+import ./town { Club, Link, Town, club_count, share_a_member }
+
+pub type Candidate = player | rival
+
+pub fn Candidate.opponent(self) -> Candidate {
+  if self == :player { :rival } else { :player }
+}
+
+pub type Pledge {
+  pub readonly candidate: Candidate,
+  pub readonly cause: Cause,
+  days_heard: [Size?; club_count] = [none; club_count],
+}
+
+// The day on which the club first heard of this pledge.
+pub fn Pledge.heard_on(self, club: Club) -> Size? { @days_heard[Int(club)] }
+
+pub fn Pledge.is_known_to(self, club: Club) -> Bool { @heard_on(club) is not none }
+
+fn Pledge.tell(edit self, club: Club, today: Size) {
+  if not @is_known_to(club) { @days_heard[Int(club)] = today }
+}
+
+fn Pledge.has_crossed(self, link: Link, today: Size) -> Bool {
+  @heard_on(link.from) is some(day) and link.nights <= today - day
+}
+
+fn Pledge.after_gossip(self, town: Town, today: Size) -> Pledge {
+  claim is_passed_on(self, result)
+  claim every club: Club {
+    if result.is_known_to(club) { could_hear_gossip(self, town, club) }
+  }
+
+  var next = self
+  for link in town.links {
+    if @has_crossed(link, today) { next.tell(link.to, today) }
+  }
+
+  next
+}
+
+// It's still the same pledge, and no club has forgotten it.
+spec fn is_passed_on(before: Pledge, after: Pledge) -> Bool {
+  after.candidate == before.candidate and after.cause == before.cause and every club: Club {
+    if before.is_known_to(club) { after.heard_on(club) == before.heard_on(club) }
+  }
+}
+
+spec fn could_hear_gossip(pledge: Pledge, town: Town, club: Club) -> Bool {
+  pledge.is_known_to(club) or any source: Club {
+    pledge.is_known_to(source) and share_a_member(town.voters, source, club)
+  }
+}
+
+pub type News { pub readonly today: Size = 1, pub readonly pledges: List<Pledge> = [] }
+
+pub fn News.new() -> News { News {} }
+
+// A pledge is made in front of the club that asked for it.
+pub fn News.announce(edit self, candidate: Candidate, cause: Cause) {
+  claim @pledges.size == old @pledges.size + 1 and @pledges[..old @pledges.size] == old @pledges
+  claim @pledges.last() is some(made)
+    and made.candidate == candidate
+    and made.cause == cause
+    and every club: Club { made.is_known_to(club) == (club == cause.project.club) }
+
+  var pledge = Pledge { candidate, cause }
+  pledge.tell(cause.project.club, @today)
+  @pledges.push(pledge)
+}
+
+// The two clubs tell each other all that they've heard, about both candidates.
+pub fn News.hold_meeting(edit self, first: Club, second: Club) {
+  claim @pledges.size == old @pledges.size
+  claim every at, before in old @pledges {
+    is_passed_on(before, @pledges[at]) and every club: Club {
+      @pledges[at].is_known_to(club)
+        == if club == first or club == second {
+          before.is_known_to(first) or before.is_known_to(second)
+        } else {
+          before.is_known_to(club)
+        }
+    }
+  }
+
+  today = @today
+  for edit pledge in @pledges {
+    if pledge.is_known_to(first) or pledge.is_known_to(second) {
+      pledge.tell(first, today)
+      pledge.tell(second, today)
+    }
+  }
+}
+
+// Moves on to the next morning, when some gossip arrives.
+pub fn News.pass_night(edit self, town: Town) {
+  claim @pledges.size == old @pledges.size
+  claim every at, before in old @pledges {
+    is_passed_on(before, @pledges[at]) and every club: Club {
+      if @pledges[at].is_known_to(club) { could_hear_gossip(before, town, club) }
+    }
+  }
+
+  @today += 1
+  today = @today
+  for edit pledge in @pledges { pledge = pledge.after_gossip(town, today) }
+}
+
+// What the club has heard this candidate promise.
+pub fn News.heard_by(self, club: Club, candidate: Candidate) -> List<Cause> {
+  @pledges
+    .filter(pledge => pledge.candidate == candidate and pledge.is_known_to(club))
+    .map(pledge => pledge.cause)
+}
+
+// All that the candidate has promised.
+pub fn News.platform(self, candidate: Candidate) -> List<Cause> {
+  @pledges.filter(pledge => pledge.candidate == candidate).map(pledge => pledge.cause)
+}

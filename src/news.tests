@@ -1,0 +1,67 @@
+import ./causes { Project }
+import ./samples { cause, chain_town }
+import ./setup
+
+fn News.days_heard(self, at: Int) -> List<Size?> { copy @pledges[at].days_heard }
+
+test "gossip goes link by link, and never reaches a club that shares no member" {
+  var news = News()
+  news.announce(:player, cause(:pond, :land(:mill)))
+  for _ in 0..30 { news.pass_night(chain_town()) }
+  expect news.days_heard(0) == [1, 2, 4, 5, none, none, none, none]
+}
+
+test "a meeting passes on both candidates' pledges, and gossip goes on from there" {
+  var news = News()
+  news.announce(:player, cause(:railway, :land(:mill)))
+  news.announce(:rival, cause(:band, :money(40)))
+  news.hold_meeting(:dancers, :engineers)
+  news.pass_night(chain_town())
+  expect news.days_heard(0) == [none, none, 2, 1, 1, none, none, none]
+  expect news.days_heard(1) == [none, none, 2, 1, 1, none, none, none]
+  expect news.heard_by(:choristers, :rival) == [cause(:band, :money(40))]
+  expect news.heard_by(:anglers, :rival) == []
+}
+
+test "a meeting doesn't pass on what's promised after it" {
+  var news = News()
+  news.hold_meeting(:engineers, :gardeners)
+  news.announce(:player, cause(:railway, :land(:mill)))
+  news.pass_night(chain_town())
+  expect not news.pledges[0].is_known_to(:gardeners)
+}
+
+// Works out the quickest way between every two clubs from the membership lists alone.
+fn shortest_nights(town: Town) -> List<List<Int>> {
+  far = 1000
+  var nights = Club.all.map(a => Club.all.map(b => {
+    shared = town.voters.count(
+      v => (v.home, v.second) == (a, some(b)) or (v.home, v.second) == (b, some(a))
+    )
+    if a == b { 0 } else if shared == 0 { far } else { max(5 - shared, 1) }
+  }))
+
+  for via in 0..club_count {
+    for a in 0..club_count {
+      for b in 0..club_count {
+        nights[a][b] = min(nights[a][b], nights[a][via] + nights[via][b])
+      }
+    }
+  }
+
+  nights
+}
+
+test "gossip takes exactly as long as the quickest chain of shared members" (
+  seed: u64,
+  project: Project,
+) {
+  town = setup.invent(seed).town
+  var news = News()
+  news.announce(:rival, cause(project, :money(10)))
+  for _ in 0..30 { news.pass_night(town) }
+  nights = shortest_nights(town)[Int(project.club)]
+  for club in Club.all {
+    expect news.pledges[0].heard_on(club) == Size(1 + nights[Int(club)])
+  }
+}

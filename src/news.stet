@@ -1,7 +1,7 @@
 // The pledges that have been made, and which clubs have heard of them.
 //
 // Only `announce`, `hold_meeting` and `pass_night` can change who has heard what.
-import ./causes { Cause }
+import ./causes { Cause, Plot, can_deliver, money_needed }
 import ./town { Club, Link, Town, club_count, share_a_member }
 
 pub type Candidate = player | rival
@@ -112,6 +112,9 @@ pub fn News.pass_night(edit self, town: Town) {
 
 // What the club has heard this candidate promise.
 pub fn News.heard_by(self, club: Club, candidate: Candidate) -> List<Cause> {
+  claim if can_deliver(@platform(candidate)) { can_deliver(result) }
+
+  proof a_part_needs_no_more(@pledges, club, candidate)
   @pledges
     .filter(pledge => pledge.candidate == candidate and pledge.is_known_to(club))
     .map(pledge => pledge.cause)
@@ -120,4 +123,20 @@ pub fn News.heard_by(self, club: Club, candidate: Candidate) -> List<Cause> {
 // All that the candidate has promised.
 pub fn News.platform(self, candidate: Candidate) -> List<Cause> {
   @pledges.filter(pledge => pledge.candidate == candidate).map(pledge => pledge.cause)
+}
+
+proof fn a_part_needs_no_more(pledges: [Pledge], club: Club, candidate: Candidate) {
+  spec part = pledges
+    .filter(pledge => pledge.candidate == candidate and pledge.is_known_to(club))
+    .map(pledge => pledge.cause)
+  spec whole = pledges.filter(pledge => pledge.candidate == candidate).map(pledge => pledge.cause)
+  claim money_needed(part) <= money_needed(whole)
+  claim every plot: Plot {
+    part.count(cause => cause.cost == :land(plot))
+      <= whole.count(cause => cause.cost == :land(plot))
+  }
+
+  if pledges.size > 0 {
+    a_part_needs_no_more(pledges[..pledges.size - 1], club, candidate)
+  }
 }

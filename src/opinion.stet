@@ -1,0 +1,52 @@
+// What a club makes of a candidate.
+import ./causes { Cause, Conflict, can_deliver, conflicts_among }
+import ./news { Candidate, News }
+import ./town { Club }
+
+pub const kiss_points = 2
+pub const contradiction_penalty = 2
+
+// The candidate kissed this club's baby.
+pub data Kiss { candidate: Candidate, club: Club }
+
+// The points come from these reasons alone, so a report that lists them explains the whole vote.
+pub data Opinion {
+  club: Club,
+  kissed_baby: Bool,
+  believed: List<Cause>,
+  contradictions: List<Conflict>,
+}
+
+pub fn Opinion.points(self) -> Int {
+  kiss = if @kissed_baby { kiss_points } else { 0 }
+  pledges = @believed.sum(cause => cause.points_from(@club))
+  kiss + pledges - contradiction_penalty * @contradictions.size
+}
+
+pub spec fn has_heard(news: News, club: Club, candidate: Candidate, cause: Cause) -> Bool {
+  any pledge in news.pledges {
+    pledge.candidate == candidate and pledge.cause == cause and pledge.is_known_to(club)
+  }
+}
+
+pub fn opinion_of(candidate: Candidate, club: Club, news: News, kisses: [Kiss]) -> Opinion {
+  // A club only punishes pledges that can't all be kept, and only once it has heard each of them.
+  claim every conflict in result.contradictions {
+    not can_deliver(conflict.causes)
+      and every cause in conflict.causes { has_heard(news, club, candidate, cause) }
+  }
+
+  // It never overlooks a contradiction in what it has heard.
+  claim result.contradictions.is_empty() == can_deliver(news.heard_by(club, candidate))
+
+  // A candidate who could keep every pledge is never punished.
+  claim if can_deliver(news.platform(candidate)) { result.contradictions.is_empty() }
+
+  // Nor is anyone thanked for a pledge that the club hasn't heard.
+  claim every cause in result.believed { has_heard(news, club, candidate, cause) }
+
+  heard = news.heard_by(club, candidate)
+  contradictions = conflicts_among(heard)
+  believed = heard.filter(cause => not contradictions.any(conflict => conflict.causes.has(cause)))
+  Opinion { club, kissed_baby: kisses.has(Kiss { candidate, club }), believed, contradictions }
+}

@@ -1,0 +1,70 @@
+// Turns the clubs' opinions into votes.
+import ./news { Candidate, News }
+import ./opinion { Kiss, Opinion, opinion_of }
+import ./town { Club, Town, Voter }
+
+pub data ClubVote {
+  club: Club,
+  of_player: Opinion,
+  of_rival: Opinion,
+  for_player: Int,
+  for_rival: Int,
+}
+
+// How many points the player is ahead by in this club.
+pub fn ClubVote.lead(self) -> Int { @of_player.points() - @of_rival.points() }
+
+pub data Count { clubs: List<ClubVote> }
+
+pub fn Count.votes_for(self, candidate: Candidate) -> Int {
+  match candidate {
+    :player => @clubs.sum(vote => vote.for_player)
+    :rival => @clubs.sum(vote => vote.for_rival)
+  }
+}
+
+// This is negative for a candidate who's behind.
+pub fn Count.majority_of(self, candidate: Candidate) -> Int {
+  @votes_for(candidate) - @votes_for(candidate.opponent())
+}
+
+pub fn count_votes(town: Town, news: News, kisses: [Kiss]) -> Count {
+  // Each club is counted once, and each voter once, in their home club.
+  claim result.clubs.map(vote => vote.club) == Club.all
+  claim every vote in result.clubs {
+    vote.for_player + vote.for_rival == town.voters.count(voter => voter.home == vote.club)
+  }
+
+  claim result.votes_for(:player) + result.votes_for(:rival) == town.voters.size
+
+  clubs = Club.all.map(club => count_club(club, town.voters, news, kisses))
+  proof everyone_has_one_home(town.voters)
+  prove clubs.sum(vote => vote.for_player + vote.for_rival) == town.voters.size
+  Count { clubs }
+}
+
+proof fn everyone_has_one_home(voters: [Voter]) {
+  claim Club.all.sum(club => voters.count(voter => voter.home == club)) == voters.size
+
+  if voters.size > 0 { everyone_has_one_home(voters[..voters.size - 1]) }
+}
+
+fn count_club(club: Club, voters: [Voter], news: News, kisses: [Kiss]) -> ClubVote {
+  claim result.club == club
+  claim result.for_player + result.for_rival == voters.count(voter => voter.home == club)
+
+  // The votes follow from the opinions that are reported with them.
+  claim result.for_player
+    == voters.count(voter => voter.home == club and voter.leaning + result.lead() > 0)
+
+  of_player = opinion_of(:player, club, news, kisses)
+  of_rival = opinion_of(:rival, club, news, kisses)
+  lead = of_player.points() - of_rival.points()
+  var for_player = 0, for_rival = 0
+  for voter in voters {
+    if voter.home != club { continue }
+    if voter.leaning + lead > 0 { for_player += 1 } else { for_rival += 1 }
+  }
+
+  ClubVote { club, of_player, of_rival, for_player, for_rival }
+}

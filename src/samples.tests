@@ -1,5 +1,7 @@
-// A small town and some causes, for tests that work their answers out by hand.
+// Towns, causes and campaigns that several modules' tests share.
+import ./campaign { Campaign, Move }
 import ./causes { Cause, Cost, Project }
+import ./setup
 import ./town { Club, Town, Voter }
 
 // Anglers -1- Beekeepers -2- Choristers -1- Dancers, and nobody else shares a member.
@@ -17,4 +19,22 @@ fn sharing(home: Club, second: Club, count: Size) -> List<Voter> {
 
 pub fn cause(project: Project, cost: Cost, ally: Club = :historians) -> Cause {
   Cause { project, cost, delight: 4, ally }
+}
+
+// A campaign on the morning of the first day without babies.
+pub fn after_the_babies(seed: u64) -> Campaign {
+  var campaign = Campaign(setup.invent(seed))
+  for baby in campaign.babies_left() {
+    campaign.play(:kiss(baby))
+    if campaign.stage == :night { campaign.sleep() }
+  }
+
+  campaign
+}
+
+// Plays both sides until polling day.
+pub fn play_out(edit campaign: Campaign, choose: fn(Campaign) -> Move) {
+  while campaign.stage != :polling {
+    if campaign.stage == :night { campaign.sleep() } else { campaign.play(choose(campaign)) }
+  }
 }

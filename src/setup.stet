@@ -9,9 +9,15 @@ pub data Setup {
   town: Town,
   layout: List<Club>,  // The map's top row from left to right, and then its bottom row.
   causes: List<Cause>,
+  babies: List<Club>,  // The clubs that have a baby to kiss.
+}
+
+pub fn Setup.cause(self, project: Project) -> Cause {
+  @causes.first_where(cause => cause.project == project) else panic("every project is on offer")
 }
 
 pub const row_size = club_count / 2
+const baby_count = 6
 
 const name_starts: List<Text> = ["Much", "Little", "Upper", "Nether", "Chipping", "Long", "Market"]
 const name_ends: List<Text> = ["Fibbing", "Waffle", "Hedging", "Dithering", "Bluster", "Tattle"]
@@ -22,7 +28,8 @@ pub fn invent(seed: u64) -> Setup {
   layout = shuffled(edit rng, Club.all)
   var voters = invent_voters(edit rng)
   share_members(edit rng, layout, edit voters)
-  Setup { name, town: Town(voters), layout, causes: invent_causes(edit rng) }
+  babies = rng.sample(Club.all, baby_count).sorted_by(club => Int(club))
+  Setup { name, town: Town(voters), layout, causes: invent_causes(edit rng), babies }
 }
 
 // Each club's leanings are spread evenly, so it starts out split down the middle. Just one club

@@ -1,0 +1,131 @@
+// Whose turn it is, and what they may do. Both candidates move through `Campaign.play`.
+import ./causes { Project }
+import ./count { Count, count_votes }
+import ./news { Candidate, News }
+import ./opinion { Kiss }
+import ./setup { Setup }
+import ./town { Club }
+
+pub const last_day = 10
+pub const polling_day = last_day + 1
+pub const meetings_each = 2
+
+pub type Move = kiss(Club) | promise(Project) | meet(Club, Club)
+pub type Stage = turn(Candidate) | night | polling
+
+pub type Refusal =
+  | out_of_turn
+  | babies_first
+  | no_baby
+  | already_kissed
+  | already_promised
+  | same_club
+  | no_meetings_left
+
+pub type Campaign {
+  pub readonly setup: Frozen<Setup>,
+  pub readonly stage: Stage = :turn(:player),
+  pub readonly kisses: List<Kiss> = [],
+  pub readonly meetings_called_by: List<Candidate> = [],
+  pub readonly news: News = News(),
+}
+  // No baby is kissed twice.
+  claim every club: Club { @kisses.count(kiss => kiss.club == club) <= 1 }
+
+  // Nothing is promised while there's a baby left.
+  claim @news.pledges.is_empty() or every baby in @setup.babies {
+    any kiss in @kisses { kiss.club == baby }
+  }
+
+  // Nobody calls more than their share of meetings.
+  claim every candidate: Candidate {
+    @meetings_called_by.count(caller => caller == candidate) <= meetings_each
+  }
+
+pub fn Campaign.new(take setup: Setup) -> Campaign { Campaign { setup: Frozen.of(setup) } }
+
+pub fn Campaign.day(self) -> Int { @news.today }
+
+fn Campaign.is_kissed(self, baby: Club) -> Bool { @kisses.any(kiss => kiss.club == baby) }
+
+pub fn Campaign.babies_left(self) -> List<Club> {
+  @setup.babies.filter(baby => not @is_kissed(baby))
+}
+
+pub fn Campaign.has_babies_left(self) -> Bool { @setup.babies.any(baby => not @is_kissed(baby)) }
+
+pub fn Campaign.meetings_left(self, candidate: Candidate) -> Int {
+  meetings_each - @meetings_called_by.count(caller => caller == candidate)
+}
+
+pub fn Campaign.promised_by(self, project: Project) -> Candidate? {
+  @news.pledges.first_where(pledge => pledge.cause.project == project)?.candidate
+}
+
+// Why the candidate whose turn it is can't make this move, if they can't.
+pub fn Campaign.refusal(self, move: Move) -> Refusal? {
+  :turn(candidate) = @stage else return :out_of_turn
+  match move {
+    :kiss(baby) if not @setup.babies.has(baby) => :no_baby
+    :kiss(baby) if @is_kissed(baby) => :already_kissed
+    :promise(_) | :meet(_, _) if @has_babies_left() => :babies_first
+    :promise(project) if @promised_by(project) is not none => :already_promised
+    :meet(_, _) if @meetings_left(candidate) == 0 => :no_meetings_left
+    :meet(first, second) if first == second => :same_club
+    else => none
+  }
+}
+
+// Each meeting is listed one way round.
+pub fn Campaign.legal_moves(self) -> List<Move> {
+  claim every move in result { @refusal(move) is none }
+
+  var moves =
+    Club.all.map(club => Move.kiss(club)) + Project.all.map(project => Move.promise(project))
+  for at, first in Club.all {
+    for second in Club.all[at + 1..] { moves.push(:meet(first, second)) }
+  }
+
+  moves.filter(move => @refusal(move) is none)
+}
+
+pub fn Campaign.play(edit self, move: Move) {
+  claim fails == (old @refusal(move) is not none)
+  claim if fails { identical(self, old self) }
+
+  // By day, a pledge that's already been made only gets further at a meeting.
+  claim every at, before in old @news.pledges {
+    every club: Club {
+      if @news.pledges[at].is_known_to(club) and not before.is_known_to(club) {
+        move is :meet(first, second) and (club == first or club == second)
+      }
+    }
+  }
+
+  if @refusal(move) is some(reason) { fail reason }
+  :turn(candidate) = @stage else panic("a move out of turn is refused")
+  match move {
+    :kiss(club) => @kisses.push(Kiss { candidate, club })
+    :promise(project) => @news.announce(candidate, @setup.cause(project))
+    :meet(first, second) => {
+      @meetings_called_by.push(candidate)
+      @news.hold_meeting(first, second)
+    }
+  }
+
+  @stage = if candidate == :player { :turn(:rival) } else { :night }
+}
+
+pub fn Campaign.sleep(edit self) {
+  require @stage == :night
+
+  @news.pass_night(@setup.town)
+  @stage = if @day() == polling_day { :polling } else { :turn(:player) }
+}
+
+// The count on polling day, if from now on only gossip moves. On that day, it's the real count.
+pub fn Campaign.forecast(self) -> Count {
+  var news = copy @news
+  while news.today < polling_day { news.pass_night(@setup.town) }
+  count_votes(@setup.town, news, @kisses)
+}

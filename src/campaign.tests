@@ -1,0 +1,70 @@
+import ./causes { conflicts_among }
+import ./samples { after_the_babies, play_out }
+import ./setup
+
+test "babies come first, and each is kissed once" {
+  var campaign = Campaign(setup.invent(1))
+  baby = campaign.setup.babies[0]
+  childless = Club.all.first_where(club => not campaign.setup.babies.has(club)) else panic("none")
+  expect campaign.play(:promise(:pond)) fails :babies_first
+  expect campaign.play(:meet(:anglers, :dancers)) fails :babies_first
+  expect campaign.play(:kiss(childless)) fails :no_baby
+  campaign.play(:kiss(baby))
+  expect campaign.play(:kiss(baby)) fails :already_kissed
+  expect campaign.stage == :turn(:rival) and campaign.babies_left().size == 5
+}
+
+test "a cause belongs to whoever promises it first" {
+  var campaign = after_the_babies(1)
+  expect campaign.day() == 4 and campaign.stage == :turn(:player)
+  campaign.play(:promise(:pond))
+  expect campaign.play(:promise(:pond)) fails :already_promised
+  campaign.play(:promise(:hall))
+  expect campaign.promised_by(:pond) == :player and campaign.promised_by(:hall) == :rival
+  expect campaign.play(:promise(:trout)) fails :out_of_turn
+}
+
+test "each candidate can call two meetings, between different clubs" {
+  var campaign = after_the_babies(1)
+  expect campaign.play(:meet(:anglers, :anglers)) fails :same_club
+  for project in [Project.pond, :hall] {
+    campaign.play(:meet(:anglers, :dancers))
+    campaign.play(:promise(project))
+    campaign.sleep()
+  }
+
+  expect campaign.play(:meet(:anglers, :dancers)) fails :no_meetings_left
+  expect campaign.meetings_left(:player) == 0 and campaign.meetings_left(:rival) == 2
+}
+
+test "any campaign reaches polling day, and leaves both candidates in a contradiction" (
+  seed: u64,
+  choices: [u8; 20],
+) {
+  var campaign = Campaign(setup.invent(seed)), turns = 0
+  play_out(edit campaign, now => {
+    moves = now.legal_moves()
+    turns += 1
+    moves[Int(choices[turns - 1]) % moves.size]
+  })
+
+  expect turns == 2 * last_day and campaign.day() == polling_day
+  for candidate in Candidate.all {
+    expect not conflicts_among(campaign.news.platform(candidate)).is_empty()
+  }
+}
+
+test "a forecast on the last night is the count" (seed: u64) {
+  var campaign = after_the_babies(seed)
+  while campaign.stage != :night or campaign.day() < last_day {
+    if campaign.stage == :night {
+      campaign.sleep()
+    } else {
+      campaign.play(campaign.legal_moves()[0])
+    }
+  }
+
+  forecast = campaign.forecast()
+  campaign.sleep()
+  expect forecast == count_votes(campaign.setup.town, campaign.news, campaign.kisses)
+}

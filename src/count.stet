@@ -14,6 +14,10 @@ pub data ClubVote {
 // How many points the player is ahead by in this club.
 pub fn ClubVote.lead(self) -> Int { @of_player.points() - @of_rival.points() }
 
+pub fn ClubVote.opinion_of(self, candidate: Candidate) -> read Opinion {
+  if candidate == :player { @of_player } else { @of_rival }
+}
+
 pub data Count { clubs: List<ClubVote> }
 
 pub fn Count.votes_for(self, candidate: Candidate) -> Int {

@@ -1,0 +1,69 @@
+import ./causes { conflicts_among }
+import ./samples { after_the_babies, play_out }
+import ./setup
+
+fn mover(campaign: Campaign) -> Candidate {
+  :turn(candidate) = campaign.stage else panic("it's nobody's turn")
+  candidate
+}
+
+fn times_caught(campaign: Campaign, candidate: Candidate) -> Int {
+  campaign.forecast().clubs.sum(vote => vote.opinion_of(candidate).contradictions.size)
+}
+
+// Plays from the first day without babies. The player promises the first cause that's free.
+fn against_a_careless_player(seed: u64, style: Style) -> Campaign {
+  var campaign = after_the_babies(seed)
+  play_out(edit campaign, now => {
+    if mover(now) == :player { now.legal_moves()[0] } else { choose_move(now, :rival, style) }
+  })
+
+  campaign
+}
+
+test "it kisses the baby that brings the most votes" (seed: u64) {
+  campaign = Campaign(setup.invent(seed))
+  kiss = choose_move(campaign, mover(campaign), :hasty)
+  worth = after(campaign, kiss).forecast().majority_of(mover(campaign))
+  for baby in campaign.babies_left() {
+    expect after(campaign, :kiss(baby)).forecast().majority_of(mover(campaign)) <= worth
+  }
+}
+
+test "either style beats a careless player, and exposes them at a meeting" {
+  seed = u64(each(0..4))
+  style = each(Style.all)
+  var campaign = after_the_babies(seed), exposures = 0
+  play_out(edit campaign, now => {
+    if mover(now) == :player { return now.legal_moves()[0] }
+    move = choose_move(now, :rival, style)
+    if times_caught(after(now, move), :player) > times_caught(now, :player) { exposures += 1 }
+    move
+  })
+
+  expect exposures > 0 and campaign.forecast().majority_of(:rival) > 0
+}
+
+test "a wily rival mostly gets a contradiction past polling day unnoticed" {
+  unnoticed = List
+    .filled_by(8, seed => against_a_careless_player(u64(seed), :wily))
+    .count(campaign => {
+      count = campaign.forecast()
+      conflicts_among(campaign.news.platform(:rival)).any(conflict => {
+        count.clubs.all(
+          vote => vote.of_rival.contradictions.all(seen => seen.resource != conflict.resource)
+        )
+      })
+    })
+
+  expect unnoticed > 4
+}
+
+test "a wily rival beats a hasty one" {
+  var campaign = after_the_babies(u64(each(0..3)))
+  play_out(edit campaign, now => {
+    choose_move(now, mover(now), if mover(now) == :rival { :wily } else { :hasty })
+  })
+
+  expect campaign.forecast().majority_of(:rival) > 0
+}

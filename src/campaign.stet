@@ -6,7 +6,9 @@ import ./opinion { Kiss }
 import ./setup { Setup }
 import ./town { Club }
 
-pub const last_day = 10
+// Eight days follow the babies. Two meetings, two plots and two sums of money only fill six, so
+// each candidate has to risk a contradiction while the other can still answer it.
+pub const last_day = 11
 pub const polling_day = last_day + 1
 pub const meetings_each = 2
 
@@ -24,7 +26,7 @@ pub type Refusal =
 
 pub type Campaign {
   pub readonly setup: Frozen<Setup>,
-  pub readonly stage: Stage = :turn(:player),
+  pub readonly stage: Stage = :turn(:rival),
   pub readonly kisses: List<Kiss> = [],
   pub readonly meetings_called_by: List<Candidate> = [],
   pub readonly news: News = News(),
@@ -113,14 +115,15 @@ pub fn Campaign.play(edit self, move: Move) {
     }
   }
 
-  @stage = if candidate == :player { :turn(:rival) } else { :night }
+  // The last word is worth a good deal, and goes to the player, who can't search as the rival does.
+  @stage = if candidate == :rival { :turn(:player) } else { :night }
 }
 
 pub fn Campaign.sleep(edit self) {
   require @stage == :night
 
   @news.pass_night(@setup.town)
-  @stage = if @day() == polling_day { :polling } else { :turn(:player) }
+  @stage = if @day() == polling_day { :polling } else { :turn(:rival) }
 }
 
 // The count on polling day, if from now on only gossip moves. On that day, it's the real count.

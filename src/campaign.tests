@@ -11,16 +11,16 @@ test "babies come first, and each is kissed once" {
   expect campaign.play(:kiss(childless)) fails :no_baby
   campaign.play(:kiss(baby))
   expect campaign.play(:kiss(baby)) fails :already_kissed
-  expect campaign.stage == :turn(:rival) and campaign.babies_left().size == 5
+  expect campaign.stage == :turn(:player) and campaign.babies_left().size == 5
 }
 
 test "a cause belongs to whoever promises it first" {
   var campaign = after_the_babies(1)
-  expect campaign.day() == 4 and campaign.stage == :turn(:player)
+  expect campaign.day() == 4 and campaign.stage == :turn(:rival)
   campaign.play(:promise(:pond))
   expect campaign.play(:promise(:pond)) fails :already_promised
   campaign.play(:promise(:hall))
-  expect campaign.promised_by(:pond) == :player and campaign.promised_by(:hall) == :rival
+  expect campaign.promised_by(:pond) == :rival and campaign.promised_by(:hall) == :player
   expect campaign.play(:promise(:trout)) fails :out_of_turn
 }
 
@@ -34,12 +34,12 @@ test "each candidate can call two meetings, between different clubs" {
   }
 
   expect campaign.play(:meet(:anglers, :dancers)) fails :no_meetings_left
-  expect campaign.meetings_left(:player) == 0 and campaign.meetings_left(:rival) == 2
+  expect campaign.meetings_left(:rival) == 0 and campaign.meetings_left(:player) == 2
 }
 
 test "any campaign reaches polling day, and leaves both candidates in a contradiction" (
   seed: u64,
-  choices: [u8; 20],
+  choices: [u8; 22],
 ) {
   var campaign = Campaign(setup.invent(seed)), turns = 0
   play_out(edit campaign, now => {

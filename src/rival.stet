@@ -25,7 +25,7 @@ pub fn choose_move(campaign: Campaign, candidate: Candidate, style: Style) -> Mo
     :wily => wily_worth(campaign, candidate, move)
   })
 
-  best else panic("there are more causes than turns")
+  best else panic("there's a cause for every turn")
 }
 
 fn discreet_moves(campaign: Campaign, candidate: Candidate) -> List<Move> {
@@ -55,7 +55,7 @@ fn wily_worth(campaign: Campaign, candidate: Candidate, move: Move) -> Int {
     match future.stage {
       :turn(mover) => {
         reply = future.legal_moves().max_by(reply => hasty_worth(future, mover, reply))
-        future.play(reply else panic("there are more causes than turns")) catch _ {
+        future.play(reply else panic("there's a cause for every turn")) catch _ {
           panic("the move is legal")
         }
       }

@@ -126,9 +126,12 @@ pub fn Campaign.sleep(edit self) {
   @stage = if @day() == polling_day { :polling } else { :turn(:rival) }
 }
 
-// The count on polling day, if from now on only gossip moves. On that day, it's the real count.
-pub fn Campaign.forecast(self) -> Count {
+// Who will have heard what by polling day, if from now on only gossip moves.
+pub fn Campaign.news_at_the_polls(self) -> News {
   var news = copy @news
   while news.today < polling_day { news.pass_night(@setup.town) }
-  count_votes(@setup.town, news, @kisses)
+  news
 }
+
+// The count that would follow from that. On polling day, it's the real count.
+pub fn Campaign.forecast(self) -> Count { count_votes(@setup.town, @news_at_the_polls(), @kisses) }

@@ -38,3 +38,16 @@ pub fn play_out(edit campaign: Campaign, choose: fn(Campaign) -> Move) {
     if campaign.stage == :night { campaign.sleep() } else { campaign.play(choose(campaign)) }
   }
 }
+
+// The player's turn on day 6 in town 1. Crake has just exposed the player's band and organ.
+pub fn exposed_campaign() -> Campaign {
+  var campaign = after_the_babies(1)
+  for (rivals, players) in [(Project.pond, Project.band), (:hall, :organ)] {
+    campaign.play(:promise(rivals))
+    campaign.play(:promise(players))
+    campaign.sleep()
+  }
+
+  campaign.play(:meet(:dancers, :choristers))
+  campaign
+}

@@ -1,6 +1,12 @@
 // The tables and the map that show how things stand.
+import unicode
+import ./campaign { Campaign }
+import ./causes { Cause, ally_delight, budget }
+import ./news { Candidate, Pledge }
+import ./opinion { kiss_points, opinion_of }
 import ./setup { Setup, row_size }
 import ./town { Club }
+import ./words
 
 const map_column_width = 21
 
@@ -40,3 +46,76 @@ fn map_row(setup: Setup, clubs: [Club]) -> Text {
 
   row
 }
+
+pub fn babies(campaign: Campaign) -> Text {
+  rows = campaign.babies_left().map(club => {
+    row: List<Text> = [
+      "  {club.baby}",
+      "+{kiss_points} with the {club.title} ({campaign.setup.town.votes_in(club)})",
+    ]
+    row
+  })
+
+  "Babies still waiting for a kiss:\n{aligned(rows)}"
+}
+
+pub fn causes(campaign: Campaign) -> Text {
+  ally = "Also +{ally_delight}"
+  var rows: List<List<Text>> = [["Club, votes", "Wants", "for", "", ally, "Wants", "on", "", ally]]
+  for club in Club.all {
+    var row: List<Text> = ["{club.title.pad_end(11)} {campaign.setup.town.votes_in(club)}"]
+    for cause in campaign.setup.causes {
+      if cause.project.club == club { row += cause_cells(campaign, cause) }
+    }
+
+    rows.push(row)
+  }
+
+  aligned(rows)
+}
+
+fn cause_cells(campaign: Campaign, cause: Cause) -> List<Text> {
+  if campaign.promised_by(cause.project) is not none { return ["-", "", "", ""] }
+  [cause.project.name, words.short_cost(cause.cost), words.signed(cause.delight), cause.ally.title]
+}
+
+pub fn news(campaign: Campaign) -> Text {
+  if campaign.news.pledges.is_empty() { return "Nobody has promised anything yet." }
+  var rows: List<List<Text>> = [["Who has heard", ""]]
+  rows[0] += Club.all.map(club => "{club.title[..3]}")
+  for pledge in campaign.news_at_the_polls().pledges.sorted_by(pledge => Int(pledge.candidate)) {
+    cause = pledge.cause
+    label: List<Text> = [
+      "{words.name(pledge.candidate).pad_end(5)}  {cause.project.name}",
+      words.short_cost(cause.cost),
+    ]
+    rows.push(label + Club.all.map(club => " {news_cell(campaign, pledge, club)}"))
+  }
+
+  "{aligned(rows)}\n* has heard   ! has caught it out   9 will hear on day 9   . not by polling day"
+}
+
+fn news_cell(campaign: Campaign, pledge: Pledge, club: Club) -> Text {
+  day = pledge.heard_on(club) else return "."
+  if day > campaign.day() { return "{day}" }
+  opinion = opinion_of(pledge.candidate, club, campaign.news, campaign.kisses)
+  if opinion.believed.has(pledge.cause) { "*" } else { "!" }
+}
+
+pub fn standing(campaign: Campaign) -> Text {
+  count = campaign.forecast()
+  rows = Candidate.all.map(candidate => {
+    pledged = campaign.news.platform(candidate).sum(cause => cause.price())
+    row: List<Text> = [
+      words.name(candidate),
+      "{count.votes_for(candidate)} votes forecast",
+      "{pledged}k of {budget}k pledged",
+      "{campaign.meetings_left(candidate).with_noun("meeting", "meetings")} left",
+    ]
+    row
+  })
+
+  unicode.format_table(rows, [:left, :right, :right]).trim_end()
+}
+
+fn aligned(rows: [List<Text>]) -> Text { unicode.format_table(rows, []).trim_end() }

@@ -1,3 +1,4 @@
+import ./samples { after_the_babies, exposed_campaign }
 import ./setup
 
 test "the map shows every link, and fits in 80 columns" (seed: u64) {
@@ -6,4 +7,48 @@ test "the map shows every link, and fits in 80 columns" (seed: u64) {
   shown = lines[0].count("- ") + lines[2].words().count() + lines[4].count("- ")
   expect 2 * shown == invented.town.links.size
   expect lines.all(line => line.size <= 80)
+}
+
+test "only the babies that are left are listed" {
+  var campaign = Campaign(setup.invent(1))
+  for baby in [Club.anglers, :dancers] { campaign.play(:kiss(baby)) }
+  expect babies(campaign) == """
+    Babies still waiting for a kiss:
+      Bertie  +2 with the Beekeepers (40)
+      Flora   +2 with the Footballers (20)
+      Gus     +2 with the Gardeners (30)
+      Hattie  +2 with the Historians (21)
+    """
+}
+
+test "the causes that are left are listed with their costs" {
+  expect causes(exposed_campaign()).starts_with("""
+    Club, votes     Wants    for      Also +2      Wants     on         Also +2
+    Anglers     40  trout    40k  +4  Footballers  -
+    Beekeepers  40  clover   40k  +4  Historians   hives     green  +5  Choristers
+    Choristers  34  -                              -
+    """)
+}
+
+test "the causes fit in 80 columns" (seed: u64) {
+  expect causes(after_the_babies(seed)).lines().all(line => line.size <= 80)
+}
+
+test "the news shows who has heard, who has compared notes, and when the rest will hear" {
+  expect news(after_the_babies(1)) == "Nobody has promised anything yet."
+  expect news(exposed_campaign()) == """
+    Who has heard         Ang  Bee  Cho  Dan  Eng  Foo  Gar  His
+    You    band    50k     9    10   !    !    7    12   8    9
+    You    organ   70k     8    12   !    !    9    11   10   8
+    Crake  pond    green   *    .    7    9    *    .    .    10
+    Crake  hall    mill    8    12   *    *    9    11   10   8
+    * has heard   ! has caught it out   9 will hear on day 9   . not by polling day
+    """
+}
+
+test "the standing shows each side's forecast, money and meetings" {
+  expect standing(exposed_campaign()) == """
+    You     75 votes forecast  120k of 100k pledged  2 meetings left
+    Crake  180 votes forecast    0k of 100k pledged  1 meeting left
+    """
 }

@@ -1,0 +1,52 @@
+// How the game's things are put into words.
+import unicode/wrapping
+import ./causes { Cause, Conflict, Cost, budget }
+import ./news { Candidate }
+
+const screen_width = 79
+
+pub fn name(candidate: Candidate) -> Str {
+  if candidate == :player { "You" } else { "Crake" }
+}
+
+pub fn name_in_sentence(candidate: Candidate) -> Str {
+  if candidate == :player { "you" } else { "Crake" }
+}
+
+pub fn possessive(candidate: Candidate) -> Str {
+  if candidate == :player { "your" } else { "Crake's" }
+}
+
+pub fn short_cost(cost: Cost) -> Text {
+  match cost {
+    :money(price) => "{price}k"
+    :land(plot) => plot.name
+  }
+}
+
+pub fn signed(points: Int) -> Text {
+  if points > 0 { "+{points}" } else { "{points}" }
+}
+
+// As in "a, b and c".
+pub fn listed(items: [Text]) -> Text {
+  if items.size < 2 { return items.join("") }
+  "{items[..items.size - 1].join(", ")} and {items[items.size - 1]}"
+}
+
+pub fn cause_names(causes: [Cause]) -> Text { listed(causes.map(cause => "{cause.project.name}")) }
+
+// Follows the word "promised".
+pub fn contradiction(conflict: Conflict) -> Text {
+  names = cause_names(conflict.causes)
+  match conflict.resource {
+    :treasury => "{conflict.causes.sum(cause => cause.price())}k of a {budget}k budget for {names}"
+    :plot(plot) => "{plot.title} for {names}"
+  }
+}
+
+// Breaks the text into lines that fit the screen, and lines them up after the label.
+pub fn wrapped(text: Str, label: Str = "") -> Text {
+  lines = wrapping.at_spaces(text, F64(screen_width - label.size), word => F64(word.size))
+  "{label}{lines.join("\n" + " ".repeat(label.size))}"
+}

@@ -1,0 +1,125 @@
+// Explains a count, and what comes out after it.
+import ./campaign { Campaign, polling_day }
+import ./causes { Resource, conflicts_among }
+import ./count { ClubVote, Count }
+import ./news { Candidate, News }
+import ./opinion { contradiction_penalty, kiss_points, opinion_of }
+import ./town { Club, Town }
+import ./words
+
+data Reason { points: Int, text: Text }
+
+// Gives each club's vote with its reasons, as they'd be on polling day.
+pub fn explanation(campaign: Campaign) -> Text {
+  news = campaign.news_at_the_polls()
+  campaign.forecast().clubs.map(vote => explain_club(vote, news)).join("\n\n")
+}
+
+fn explain_club(vote: ClubVote, news: News) -> Text {
+  lead = vote.lead()
+  standing = if lead == 0 {
+    "level on points"
+  } else {
+    "{if lead > 0 { "you lead" } else { "Crake leads" }} by {lead.abs().with_noun("point", "points")}"
+  }
+
+  var lines: List<Text> = [
+    "{vote.club.title}: you {vote.for_player}, Crake {vote.for_rival} ({standing})",
+  ]
+  for candidate in Candidate.all {
+    for at, reason in reasons(vote, candidate, news) {
+      who = if at == 0 { words.name(candidate) } else { "" }
+      lines.push(
+        words.wrapped(
+          reason.text,
+          "  {who.pad_end(5)} {words.signed(reason.points).pad_start(3)}  ",
+        )
+      )
+    }
+  }
+
+  lines.join("\n")
+}
+
+fn reasons(vote: ClubVote, candidate: Candidate, news: News) -> List<Reason> {
+  club = vote.club
+  opinion = vote.opinion_of(candidate)
+  var found = List<Reason>()
+  if opinion.kissed_baby {
+    found.push(Reason { points: kiss_points, text: "kissed {club.baby}" })
+  }
+
+  for cause in opinion.believed {
+    points = cause.points_from(club)
+    if points > 0 {
+      found.push(Reason { points, text: "promised {cause.project.wording}" })
+    }
+  }
+
+  for conflict in opinion.contradictions {
+    text = "promised {words.contradiction(conflict)}, and isn't believed"
+    found.push(Reason { points: -contradiction_penalty, text })
+  }
+
+  for pledge in news.pledges {
+    if pledge.candidate == candidate
+        and pledge.cause.ally == club
+        and not pledge.is_known_to(club) {
+      found.push(Reason {
+        points: 0,
+        text: "promised {pledge.cause.project.wording}, but word never got here",
+      })
+    }
+  }
+
+  if found.is_empty() {
+    found.push(Reason { points: 0, text: "did nothing for them" })
+  }
+
+  found
+}
+
+pub fn declaration(count: Count, town_name: Str) -> Text {
+  yours = count.votes_for(:player)
+  theirs = count.votes_for(:rival)
+  winner = if yours > theirs { "You are" } else { "Crake is" }
+  "You {yours}, Crake {theirs}, of {yours + theirs} voters. {winner} the new mayor of {town_name}!"
+}
+
+// Says when each contradiction that no club caught in time will come out.
+pub fn aftermath(town: Town, news: News) -> Text {
+  var lines = List<Text>()
+  for candidate in Candidate.all {
+    for conflict in conflicts_among(news.platform(candidate)) {
+      (day, club) = first_to_catch(town, news, candidate, conflict.resource)
+      if day <= polling_day { continue }
+      delay = (day - polling_day).with_noun("day", "days")
+      lines.push(
+        words.wrapped(
+          "{words.name(candidate)} promised {words.contradiction(conflict)}. The {club.title} are the first to smell a rat, {delay} too late.",
+          "  ",
+        )
+      )
+    }
+  }
+
+  if lines.is_empty() { return "Every contradiction came out before the vote." }
+  "After the polls close, the gossip goes on.\n{lines.join("\n")}"
+}
+
+// This ends because gossip reaches every club of an invented town.
+fn first_to_catch(
+  town: Town,
+  take news: News,
+  candidate: Candidate,
+  resource: Resource,
+) -> (Int, Club) {
+  loop {
+    for club in Club.all {
+      caught = opinion_of(candidate, club, news, []).contradictions
+      if caught.any(conflict => conflict.resource == resource) { return (news.today, club) }
+    }
+
+    news.pass_night(town)
+  }
+}

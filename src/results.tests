@@ -1,0 +1,65 @@
+import ./samples { cause, chain_town, exposed_campaign, play_out }
+import ./setup
+
+// Reads the printed count as a voter would, and works each club's vote out again from it.
+test "the printed reasons add up to each club's vote" (seed: u64, choices: [u8; 22]) {
+  var campaign = Campaign(setup.invent(seed)), turns = 0
+  play_out(edit campaign, now => {
+    moves = now.legal_moves()
+    turns += 1
+    moves[Int(choices[turns - 1]) % moves.size]
+  })
+
+  blocks = explanation(campaign).split_text("\n\n").map(block => "{block}")
+  expect blocks.size == Club.all.size
+  var yours = 0, theirs = 0
+  for at, club in Club.all {
+    var lead = 0, sign = 1
+    lines = blocks[at].lines()
+    for line in lines[1..] {
+      if line.starts_with("  Crake") { sign = -1 }
+      if line[8..11].trim().to_int() is some(points) { lead += sign * points }
+    }
+
+    members = campaign.setup.town.voters.filter(voter => voter.home == club)
+    won = members.count(voter => voter.leaning + lead > 0)
+    expect lines[0].starts_with("{club.title}: you {won}, Crake {members.size - won} (")
+    expect lines.all(line => line.size < 80)
+    yours += won
+    theirs += members.size - won
+  }
+
+  winner = if yours > theirs { "You are" } else { "Crake is" }
+  expect declaration(campaign.forecast(), "X")
+    == "You {yours}, Crake {theirs}, of {campaign.setup.town.voters.size} voters. {winner} the new mayor of X!"
+}
+
+test "a club's reasons name the kiss, the pledge and the contradiction" {
+  expect explanation(exposed_campaign()).starts_with("""
+    Anglers: you 2, Crake 38 (Crake leads by 9 points)
+      You    -2  promised 120k of a 100k budget for band and organ, and isn't
+                 believed
+      Crake  +2  kissed Ada
+             +5  promised a carp pond
+    """)
+}
+
+// The player promises Mill Field at both ends of the chain, and the polls open that many days
+// later.
+fn aftermath_of_pledges(days_before: Int) -> Text {
+  var news = News()
+  while news.today < polling_day - days_before { news.pass_night(chain_town()) }
+  news.announce(:player, cause(:pond, :land(:mill)))
+  news.announce(:player, cause(:ballroom, :land(:mill)))
+  while news.today < polling_day { news.pass_night(chain_town()) }
+  aftermath(chain_town(), news)
+}
+
+test "a contradiction that comes out on polling day is in time, and one a day later isn't" {
+  expect aftermath_of_pledges(days_before: 3) == "Every contradiction came out before the vote."
+  expect aftermath_of_pledges(days_before: 2) == """
+    After the polls close, the gossip goes on.
+      You promised Mill Field for pond and ballroom. The Beekeepers are the first
+      to smell a rat, 1 day too late.
+    """
+}

@@ -110,10 +110,11 @@ pub fn aftermath(town: Town, news: News) -> Text {
 // This ends because gossip reaches every club of an invented town.
 fn first_to_catch(
   town: Town,
-  take news: News,
+  at_the_polls: News,
   candidate: Candidate,
   resource: Resource,
 ) -> (Int, Club) {
+  var news = copy at_the_polls
   loop {
     for club in Club.all {
       caught = opinion_of(candidate, club, news, []).contradictions

@@ -45,8 +45,9 @@ pub fn contradiction(conflict: Conflict) -> Text {
   }
 }
 
-// Breaks the text into lines that fit the screen, and lines them up after the label.
+// Fills lines that fit the screen with the text's words, and lines them up after the label.
 pub fn wrapped(text: Str, label: Str = "") -> Text {
-  lines = wrapping.at_spaces(text, F64(screen_width - label.size), word => F64(word.size))
+  one_line = text.replace("\n", " ")
+  lines = wrapping.at_spaces(one_line, F64(screen_width - label.size), word => F64(word.size))
   "{label}{lines.join("\n" + " ".repeat(label.size))}"
 }

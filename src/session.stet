@@ -1,0 +1,119 @@
+// One game, as a conversation: a line comes in, and text goes out.
+import ./campaign { Campaign, Move, Refusal, last_day, meetings_each, polling_day }
+import ./commands { Page }
+import ./manual
+import ./results
+import ./rival { Style }
+import ./setup
+import ./story
+import ./views
+
+pub type Session { campaign: Campaign, style: Style, has_quit: Bool = false }
+
+// Returns the game, waiting for the player's first move, and all that's to be said until then.
+pub fn start(seed: u64, style: Style) -> (Session, Text) {
+  var session = Session { campaign: Campaign(setup.invent(seed)), style }
+  opening = [
+    manual.welcome(session.campaign.setup, seed),
+    views.map(session.campaign.setup),
+    session.day_heading(),
+  ]
+  text = paragraphs(opening + session.run_until_players_turn())
+  (session, text)
+}
+
+pub fn Session.is_over(self) -> Bool { @has_quit or @campaign.stage == :polling }
+
+pub fn Session.respond(edit self, line: Str) -> Text {
+  command = commands.parse(line) catch mistake { return mistake.advice }
+  match command {
+    none => @prompt()
+    some(:show(page)) => paragraphs([@page(page), @prompt()])
+    some(:play(move)) => {
+      told = @play(move) catch refusal { return excuse(refusal) }
+      paragraphs([told] + @run_until_players_turn())
+    }
+    some(:quit) => {
+      @has_quit = true
+      manual.farewell
+    }
+  }
+}
+
+fn Session.play(edit self, move: Move) -> Text {
+  :turn(candidate) = @campaign.stage else fail Refusal.out_of_turn
+  before = copy @campaign
+  @campaign.play(move)
+  story.move_made(candidate, move, before, @campaign)
+}
+
+fn Session.run_until_players_turn(edit self) -> List<Text> {
+  var told = List<Text>()
+  loop {
+    match @campaign.stage {
+      :turn(:player) => return told + @briefing()
+      :turn(:rival) => {
+        move = rival.choose_move(@campaign, :rival, @style)
+        told.push(@play(move) catch _ { panic("the rival's moves are legal") })
+      }
+      :night => {
+        evening = copy @campaign.news
+        @campaign.sleep()
+        told.push(([@day_heading()] + story.reactions(evening, @campaign.news)).join("\n"))
+      }
+      :polling => return told + @election()
+    }
+  }
+}
+
+fn Session.day_heading(self) -> Text {
+  day = @campaign.day()
+  if day == polling_day { "=== Polling day ===" } else { "=== Day {day} of {last_day} ===" }
+}
+
+// What the player needs to choose a move.
+fn Session.briefing(self) -> List<Text> {
+  if @campaign.has_babies_left() { return [views.babies(@campaign), @prompt()] }
+  [views.causes(@campaign), views.news(@campaign), views.standing(@campaign), @prompt()]
+}
+
+fn Session.prompt(self) -> Text {
+  if @campaign.has_babies_left() { return "Your move: kiss BABY, or help." }
+  if @campaign.meetings_left(:player) == 0 { return "Your move: promise CAUSE, or help." }
+  "Your move: promise CAUSE, meet CLUB CLUB, or help."
+}
+
+fn Session.election(self) -> List<Text> {
+  [
+    results.explanation(@campaign),
+    results.declaration(@campaign.forecast(), @campaign.setup.name),
+    results.aftermath(@campaign.setup.town, @campaign.news),
+  ]
+}
+
+fn Session.page(self, page: Page) -> Text {
+  match page {
+    :map => views.map(@campaign.setup)
+    :causes => views.causes(@campaign)
+    :news => views.news(@campaign)
+    :poll => paragraphs([
+      "If from now on only gossip moves, polling day will go like this.",
+      results.explanation(@campaign),
+      views.standing(@campaign),
+    ])
+    :rules => manual.rules()
+    :help => manual.help
+  }
+}
+
+table excuse(refusal: Refusal) -> Text {
+  :out_of_turn      => "It isn't your turn."
+  :babies_first     => "Not while there's a baby left to kiss."
+  :no_baby          => "That club has no baby this year."
+  :already_kissed   => "That baby has been kissed quite enough."
+  :already_promised => "That cause has been taken up already."
+  :same_club        => "A meeting takes two different clubs."
+  :no_meetings_left => "You've called all {meetings_each} of your meetings. It will have to be a promise."
+}
+
+fn paragraphs(texts: [Text]) -> Text { texts.join("\n\n") }

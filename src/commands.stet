@@ -4,13 +4,14 @@ import ./causes { Project }
 import ./town { Club }
 
 pub type Page = map | causes | news | poll | rules | help
-pub type Command = play(Move) | show(Page) | quit
+pub type Command = play(Move) | preview(Move) | show(Page) | quit
 
 pub table Mistake | advice: Str {
   unknown_command | "That isn't a command. Type help to list them."
   which_baby      | "Whose baby? Type kiss and the name of one baby or its club."
   which_cause     | "Promise what? Type promise and one word from the list of causes."
   which_clubs     | "Which clubs? Type meet and two clubs, as in: meet anglers dancers"
+  which_move      | "Try what? Put try before a move, as in: try promise pond"
 }
 
 const filler_words: List<Text> = ["the", "and", "with"]
@@ -22,6 +23,8 @@ pub fn parse(line: Str) -> Command? {
     [] if line.is_blank() => none
     ["quit"] => :quit
     [word] if Page.from_name(word) is some(page) => :show(page)
+    ["try"] => fail Mistake.which_move
+    ["try", ..] => :preview(parse_move(words[1..]))
     else => :play(parse_move(words))
   }
 }

@@ -27,3 +27,9 @@ test "a mistake says what was missing" {
   expect parse(each("meet a", "meet a z", "meet a b c")) fails :which_clubs
   expect parse(each("dance", "the", "quit now", "é")) fails :unknown_command
 }
+
+test "try goes before a move" {
+  expect parse("try promise pond") == :preview(:promise(:pond))
+  expect parse("try") fails :which_move
+  expect parse("try meet a") fails :which_clubs
+}

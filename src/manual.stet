@@ -22,6 +22,7 @@ pub const help = """
   kiss BABY        kiss a baby, as in: kiss ada
   promise CAUSE    pledge money or land to a club, as in: promise pond
   meet CLUB CLUB   have two clubs share all they've heard, as in: meet a d
+  try MOVE         see what a move would do, as in: try promise pond
   map              the clubs, and how long gossip takes between them
   causes           what the clubs still want
   news             who has heard each pledge, and when the rest will

@@ -33,6 +33,11 @@ pub fn Session.respond(edit self, line: Str) -> Text {
       told = @play(move) catch refusal { return excuse(refusal) }
       paragraphs([told] + @run_until_players_turn())
     }
+    some(:preview(move)) => {
+      var imagined = copy @campaign
+      imagined.play(move) catch refusal { return excuse(refusal) }
+      story.preview(@campaign, imagined)
+    }
     some(:quit) => {
       @has_quit = true
       manual.farewell
@@ -79,8 +84,8 @@ fn Session.briefing(self) -> List<Text> {
 
 fn Session.prompt(self) -> Text {
   if @campaign.has_babies_left() { return "Your move: kiss BABY, or help." }
-  if @campaign.meetings_left(:player) == 0 { return "Your move: promise CAUSE, or help." }
-  "Your move: promise CAUSE, meet CLUB CLUB, or help."
+  if @campaign.meetings_left(:player) == 0 { return "Your move: promise CAUSE, try MOVE, or help." }
+  "Your move: promise CAUSE, meet CLUB CLUB, try MOVE, or help."
 }
 
 fn Session.election(self) -> List<Text> {

@@ -1,3 +1,5 @@
+import ./samples { exposed_campaign }
+
 fn line_for(move: Move) -> Text {
   match move {
     :kiss(club) => "kiss {club.baby}"
@@ -46,4 +48,16 @@ test "a mistake or a refused move is explained, and costs no turn" {
 test "no line is too strange" (line: Text) {
   var (session, _) = start(1, :hasty)
   expect not session.respond(line).is_empty()
+}
+
+test "trying a move forecasts it, and changes nothing" {
+  var session = Session { campaign: exposed_campaign(), style: :hasty }
+  before = copy session
+
+  // Five points with the 38 Engineers win over a quarter of them. More money convinces nobody.
+  expect session.respond("try promise railway")
+    == "If only gossip moves after that: you 85 (+10), Crake 170."
+  expect session.respond("try promise trout").contains("(0), Crake 180.\n  ! The Anglers")
+  expect session.respond("try promise band") == "That cause has been taken up already."
+  expect session == before
 }

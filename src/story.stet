@@ -48,6 +48,15 @@ fn headline(candidate: Candidate, move: Move, before: Campaign) -> Text {
   }
 }
 
+// Says how a move of the player's would change polling day, given the campaign without it and with.
+pub fn preview(before: Campaign, after: Campaign) -> Text {
+  count = after.forecast()
+  yours = count.votes_for(:player)
+  gain = words.signed(yours - before.forecast().votes_for(:player))
+  totals = "If only gossip moves after that: you {yours} ({gain}), Crake {count.votes_for(:rival)}."
+  ([totals] + reactions(before.news_at_the_polls(), after.news_at_the_polls())).join("\n")
+}
+
 // What the clubs make of whatever reached them between these two moments. News that changes
 // nobody's mind is left to the table of who has heard what.
 pub fn reactions(before: News, after: News) -> List<Text> {

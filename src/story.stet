@@ -43,8 +43,13 @@ fn headline(candidate: Candidate, move: Move, before: Campaign) -> Text {
 
       "{promises} the {project.club.title} {project.wording}, {cost}."
     }
-    :meet(first, second) =>
-      "{brings} the {first.title} and the {second.title} together to compare notes."
+    :meet(first, second) => {
+      swapped = before.news.pledges
+        .filter(pledge => pledge.is_known_to(first) != pledge.is_known_to(second))
+        .map(pledge => words.pledge(pledge.candidate, pledge.cause))
+      talk = if swapped.is_empty() { "the weather" } else { words.listed(swapped) }
+      "{brings} the {first.title} and the {second.title} together. They talk about {talk}."
+    }
   }
 }
 
@@ -60,30 +65,27 @@ pub fn preview(before: Campaign, after: Campaign) -> Text {
 // What the clubs make of whatever reached them between these two moments. News that changes
 // nobody's mind is left to the table of who has heard what.
 pub fn reactions(before: News, after: News) -> List<Text> {
-  var lines = List<Text>()
+  var lines = List<Text>(), finders = Map<Text, List<Text>>()
   for club in Club.all {
     for candidate in Candidate.all {
       was = opinion_of(candidate, club, before, [])
       now = opinion_of(candidate, club, after, [])
       for cause in now.believed {
         if cause.ally == club and not was.believed.has(cause) {
-          lines.push(
-            "  + The {club.title} hear of {words.possessive(candidate)} {cause.project.name}, and approve."
-          )
+          lines.push("  + The {club.title} hear of {words.pledge(candidate, cause)}, and approve.")
         }
       }
 
       for conflict in now.contradictions {
         if was.contradictions.has(conflict) { continue }
-        who = words.name_in_sentence(candidate)
-        lines.push(
-          words.wrapped(
-            "The {club.title} find that {who} promised {words.contradiction(conflict)}!",
-            "  ! ",
-          )
-        )
+        finding = "{words.name_in_sentence(candidate)} promised {words.contradiction(conflict)}"
+        finders.get_or_insert(finding, []).push(club.title)
       }
     }
+  }
+
+  for finding, clubs in finders {
+    lines.push(words.wrapped("The {words.listed(clubs)} find that {finding}!", "  ! "))
   }
 
   lines

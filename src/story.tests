@@ -28,7 +28,8 @@ test "a pledge gives its cost, and a meeting says what it exposed" {
 
   // Gossip told the Choristers overnight, so it's only news to the Dancers.
   expect tell(edit campaign, :meet(:dancers, :choristers)) == """
-    Crake brings the Dancers and the Choristers together to compare notes.
+    Crake brings the Dancers and the Choristers together. They talk about Crake's
+    hall and your organ.
       ! The Dancers find that you promised 120k of a 100k budget for band and
         organ!
     """
@@ -44,4 +45,21 @@ test "an ally's approval is told once, on the morning that it hears" {
   }
 
   expect mornings == [[], [], ["  + The Choristers hear of Crake's pond, and approve."], []]
+}
+
+test "a meeting with no news to swap says so" {
+  var campaign = after_the_babies(1)
+  expect tell(edit campaign, :meet(:anglers, :dancers))
+    == "Crake brings the Anglers and the Dancers together. They talk about the weather."
+}
+
+test "clubs that find the same contradiction share a line" {
+  var news = News()
+  news.announce(:rival, cause(:pond, :land(:mill)))
+  news.announce(:rival, cause(:hall, :land(:mill)))
+  before = copy news
+  news.hold_meeting(:anglers, :choristers)
+  expect reactions(before, news) == [
+    "  ! The Anglers and Choristers find that Crake promised Mill Field for pond and\n    hall!",
+  ]
 }

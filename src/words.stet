@@ -13,8 +13,9 @@ pub fn name_in_sentence(candidate: Candidate) -> Str {
   if candidate == :player { "you" } else { "Crake" }
 }
 
-pub fn possessive(candidate: Candidate) -> Str {
-  if candidate == :player { "your" } else { "Crake's" }
+// As in "your pond".
+pub fn pledge(candidate: Candidate, cause: Cause) -> Text {
+  "{if candidate == :player { "your" } else { "Crake's" }} {cause.project.name}"
 }
 
 pub fn short_cost(cost: Cost) -> Text {
@@ -34,7 +35,7 @@ pub fn listed(items: [Text]) -> Text {
   "{items[..items.size - 1].join(", ")} and {items[items.size - 1]}"
 }
 
-pub fn cause_names(causes: [Cause]) -> Text { listed(causes.map(cause => "{cause.project.name}")) }
+fn cause_names(causes: [Cause]) -> Text { listed(causes.map(cause => "{cause.project.name}")) }
 
 // Follows the word "promised".
 pub fn contradiction(conflict: Conflict) -> Text {

@@ -41,6 +41,12 @@ pub fn count_votes(town: Town, news: News, kisses: [Kiss]) -> Count {
 
   claim result.votes_for(:player) + result.votes_for(:rival) == town.voters.size
 
+  // Each club goes by its own opinions, and so by what it alone has heard.
+  claim every vote in result.clubs {
+    vote.of_player == opinion_of(:player, vote.club, news, kisses)
+      and vote.of_rival == opinion_of(:rival, vote.club, news, kisses)
+  }
+
   clubs = Club.all.map(club => count_club(club, town.voters, news, kisses))
   proof everyone_has_one_home(town.voters)
   prove clubs.sum(vote => vote.for_player + vote.for_rival) == town.voters.size
@@ -55,6 +61,8 @@ proof fn everyone_has_one_home(voters: [Voter]) {
 
 fn count_club(club: Club, voters: [Voter], news: News, kisses: [Kiss]) -> ClubVote {
   claim result.club == club
+  claim result.of_player == opinion_of(:player, club, news, kisses)
+  claim result.of_rival == opinion_of(:rival, club, news, kisses)
   claim result.for_player + result.for_rival == voters.count(voter => voter.home == club)
 
   // The votes follow from the opinions that are reported with them.

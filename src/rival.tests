@@ -1,4 +1,4 @@
-import ./causes { conflicts_among }
+import ./causes { Project, conflicts_among }
 import ./samples { after_the_babies, play_out }
 import ./setup
 
@@ -28,6 +28,23 @@ test "it kisses the baby that brings the most votes" (seed: u64) {
   for baby in campaign.babies_left() {
     expect after(campaign, :kiss(baby)).forecast().majority_of(mover(campaign)) <= worth
   }
+}
+
+// In town 1 the pond and the hives both need Goose Green. The first club that can hear of both is
+// the Dancers, who are five nights from the Anglers and six from the Beekeepers.
+test "a pledge is found out if it meets its contradiction on polling day, and not after" {
+  var campaign = after_the_babies(1)
+  for project in [Project.pond, :trout, :clock, :hall] {
+    campaign.play(:promise(project))
+    if campaign.stage == :night { campaign.sleep() }
+  }
+
+  expect campaign.day() == 6 and is_found_out(campaign, :rival, :promise(:hives))
+  expect not is_found_out(campaign, :rival, :promise(:orchard))
+  campaign.play(:promise(:orchard))
+  campaign.play(:promise(:band))
+  campaign.sleep()
+  expect not is_found_out(campaign, :rival, :promise(:hives))
 }
 
 test "either style beats a careless player, and exposes them at a meeting" {

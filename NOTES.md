@@ -19,4 +19,18 @@ SPEC.md is a short brief. These are the readings that matter most, should the ow
    heard, or at a meeting with such a club.
 4. Every voter is counted once, and the reasons given for a club's vote add up to it.
 5. Each baby is kissed once, and nobody promises anything until the babies have run out.
-6. The computer plays by my rules, and times its contradictions for after polling day if it can.
+6. The computer plays by my rules, and prefers any pledge that gossip won't expose by polling day.
+
+## Other rules
+- Crake moves first each day, and the player has the last word. Both see everything.
+- A cause can be promised once, by one candidate. The two candidates' pledges never conflict.
+- A pledge is made in front of the club that wants it. A second club likes it too, once it hears.
+- Gossip takes four nights between clubs that share one member, three with two, and two with three.
+- Gossip that arrives on the morning of polling day counts.
+- A meeting takes effect at once, may join any two clubs, and is allowed with no news to swap.
+- A kiss counts with the baby's club alone, and isn't passed on.
+- A club takes its penalty once for the budget and once for each plot, however many pledges clash.
+- A town has an odd number of voters and nobody abstains, so there's never a tie.
+- A mistyped or refused move costs no turn.
+- `quit`, or the end of the input, ends the game with no count and exit code 0. A bad option or
+  unreadable input exits with 2.

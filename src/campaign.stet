@@ -81,6 +81,9 @@ pub fn Campaign.refusal(self, move: Move) -> Refusal? {
 // Each meeting is listed one way round.
 pub fn Campaign.legal_moves(self) -> List<Move> {
   claim every move in result { @refusal(move) is none }
+  claim every project: Project {
+    if @refusal(:promise(project)) is none { result.has(:promise(project)) }
+  }
 
   var moves =
     Club.all.map(club => Move.kiss(club)) + Project.all.map(project => Move.promise(project))

@@ -47,6 +47,11 @@ pub fn count_votes(town: Town, news: News, kisses: [Kiss]) -> Count {
       and vote.of_rival == opinion_of(:rival, vote.club, news, kisses)
   }
 
+  claim every vote in result.clubs {
+    vote.for_player
+      == town.voters.count(voter => voter.home == vote.club and voter.leaning + vote.lead() > 0)
+  }
+
   clubs = Club.all.map(club => count_club(club, town.voters, news, kisses))
   proof everyone_has_one_home(town.voters)
   prove clubs.sum(vote => vote.for_player + vote.for_rival) == town.voters.size

@@ -112,6 +112,12 @@ pub fn News.pass_night(edit self, town: Town) {
 
 // What the club has heard this candidate promise.
 pub fn News.heard_by(self, club: Club, candidate: Candidate) -> List<Cause> {
+  claim result.size
+    == @pledges.count(pledge => pledge.candidate == candidate and pledge.is_known_to(club))
+  claim every pledge in @pledges {
+    if pledge.candidate == candidate and pledge.is_known_to(club) { result.has(pledge.cause) }
+  }
+
   claim if can_deliver(@platform(candidate)) { can_deliver(result) }
 
   proof a_part_needs_no_more(@pledges, club, candidate)
@@ -122,6 +128,11 @@ pub fn News.heard_by(self, club: Club, candidate: Candidate) -> List<Cause> {
 
 // All that the candidate has promised.
 pub fn News.platform(self, candidate: Candidate) -> List<Cause> {
+  claim result.size == @pledges.count(pledge => pledge.candidate == candidate)
+  claim every pledge in @pledges {
+    if pledge.candidate == candidate { result.has(pledge.cause) }
+  }
+
   @pledges.filter(pledge => pledge.candidate == candidate).map(pledge => pledge.cause)
 }
 

@@ -27,7 +27,8 @@ There are eleven days, and one move each a day. Type a line at a time.
 Gossip crosses between clubs that share members, in two to four nights. A club that has heard you
 pledge more than 100k, or one plot twice, stops believing those pledges and marks you down as well.
 So tell the truth early, save the rest for late and far away, and keep a meeting for when Crake
-does the same. At the end, the count gives each club's reasons, and you learn what came out too late.
+does the same. At the end, the count gives each club's reasons, and you learn what came out
+too late.
 
 ## What's proved
 

@@ -52,7 +52,8 @@ pub fn rules() -> Text {
     """
       A club catches you out when the pledges that it has heard from you come to more than
       {budget}k, or use one plot twice. It stops believing all your pledges of that money or that
-      plot, and takes off {contradiction_penalty} points as well. What it hasn't heard can't hurt you.
+      plot, and takes off {contradiction_penalty} points as well. What it hasn't heard can't
+      hurt you.
       """,
     """
       Every voter votes once, with one club. A club that's level on points splits evenly, and each

@@ -16,29 +16,23 @@ pub fn explanation(campaign: Campaign) -> Text {
 }
 
 fn explain_club(vote: ClubVote, news: News) -> Text {
-  lead = vote.lead()
-  standing = if lead == 0 {
-    "level on points"
-  } else {
-    "{if lead > 0 { "you lead" } else { "Crake leads" }} by {lead.abs().with_noun("point", "points")}"
-  }
-
-  var lines: List<Text> = [
-    "{vote.club.title}: you {vote.for_player}, Crake {vote.for_rival} ({standing})",
-  ]
+  split = "you {vote.for_player}, Crake {vote.for_rival}"
+  var lines: List<Text> = ["{vote.club.title}: {split} ({describe_lead(vote.lead())})"]
   for candidate in Candidate.all {
     for at, reason in reasons(vote, candidate, news) {
       who = if at == 0 { words.name(candidate) } else { "" }
-      lines.push(
-        words.wrapped(
-          reason.text,
-          "  {who.pad_end(5)} {words.signed(reason.points).pad_start(3)}  ",
-        )
-      )
+      label = "  {who.pad_end(5)} {words.signed(reason.points).pad_start(3)}  "
+      lines.push(words.wrapped(reason.text, label))
     }
   }
 
   lines.join("\n")
+}
+
+fn describe_lead(lead: Int) -> Text {
+  if lead == 0 { return "level on points" }
+  points = lead.abs().with_noun("point", "points")
+  if lead > 0 { "you lead by {points}" } else { "Crake leads by {points}" }
 }
 
 fn reasons(vote: ClubVote, candidate: Candidate, news: News) -> List<Reason> {
@@ -94,12 +88,9 @@ pub fn aftermath(town: Town, news: News) -> Text {
       (day, club) = first_to_catch(town, news, candidate, conflict.resource)
       if day <= polling_day { continue }
       delay = (day - polling_day).with_noun("day", "days")
-      lines.push(
-        words.wrapped(
-          "{words.name(candidate)} promised {words.contradiction(conflict)}. The {club.title} are the first to smell a rat, {delay} too late.",
-          "  ",
-        )
-      )
+      promise = "{words.name(candidate)} promised {words.contradiction(conflict)}."
+      discovery = "The {club.title} are the first to smell a rat, {delay} too late."
+      lines.push(words.wrapped("{promise} {discovery}", "  "))
     }
   }
 

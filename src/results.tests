@@ -29,9 +29,10 @@ test "the printed reasons add up to each club's vote" (seed: u64, choices: [u8; 
     theirs += members.size - won
   }
 
+  voters = campaign.setup.town.voters.size
   winner = if yours > theirs { "You are" } else { "Crake is" }
   expect declaration(campaign.forecast(), "X")
-    == "You {yours}, Crake {theirs}, of {campaign.setup.town.voters.size} voters. {winner} the new mayor of X!"
+    == "You {yours}, Crake {theirs}, of {voters} voters. {winner} the new mayor of X!"
 }
 
 test "a club's reasons name the kiss, the pledge and the contradiction" {

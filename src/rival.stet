@@ -55,9 +55,7 @@ fn wily_worth(campaign: Campaign, candidate: Candidate, move: Move) -> Int {
     match future.stage {
       :turn(mover) => {
         reply = future.legal_moves().max_by(reply => hasty_worth(future, mover, reply))
-        future.play(reply else panic("there's a cause for every turn")) catch _ {
-          panic("the move is legal")
-        }
+        future = after(future, reply else panic("there's a cause for every turn"))
       }
       :night => future.sleep()
       :polling => return future.forecast().majority_of(candidate)

@@ -118,7 +118,7 @@ table excuse(refusal: Refusal) -> Text {
   :already_kissed   => "That baby has been kissed quite enough."
   :already_promised => "That cause has been taken up already."
   :same_club        => "A meeting takes two different clubs."
-  :no_meetings_left => "You've called all {meetings_each} of your meetings. It will have to be a promise."
+  :no_meetings_left => "You've called all {meetings_each} of your meetings."
 }
 
 fn paragraphs(texts: [Text]) -> Text { texts.join("\n\n") }

@@ -44,3 +44,124 @@ test "bytes that aren't text are a mistake, and the end of the input is a withdr
     expect result.stdout.ends_with("Type help to list them.\n\n{manual.farewell}\n")
   })
 }
+
+// Plays a whole game, typing the moves that the commas separate. Returns the vote and the ending.
+fn finish(options: Str, moves: Str) -> (Text, Text) {
+  printed = run_command(options, input: "{moves.replace(",", "\n")}\n").stdout
+  [.., declaration, ending] = printed.trim_end().split_text("\n\n").list() else panic("no count")
+  (declaration.cut_text(", of ").0, ending)
+}
+
+test "the ending tells of a third pledge for a plot, though the first two were caught"
+    with scenarios {
+  with_game(() => {
+    (vote, ending) = finish(
+      "--seed 7",
+      """
+        kiss beekeepers, kiss dancers, kiss historians, promise band, promise hall
+        meet gardeners dancers, promise manure, promise museum, promise clock, promise pageant
+        promise trout
+        """,
+    )
+    expect vote == "You 84, Crake 167"
+    expect ending == """
+      After the polls close, the gossip goes on.
+        Crake promised Mill Field for pitch, orchard and ballroom, and got away with
+        ballroom. The Anglers are the first to smell a rat, 1 day too late.
+      """
+  })
+}
+
+test "the ending has an entry for the budget, and then one for a plot" with scenarios {
+  with_game(() => {
+    (vote, ending) = finish(
+      "--seed 3",
+      """
+        kiss historians, kiss choristers, kiss engineers, promise railway, promise museum
+        promise hall, promise organ, promise pitch, meet footballers historians
+        meet choristers footballers, promise band
+        """,
+    )
+    expect vote == "You 69, Crake 174"
+    expect ending == """
+      After the polls close, the gossip goes on.
+        Crake promised 150k of a 100k budget for pageant, manure and clover, and got
+        away with manure. The Dancers are the first to smell a rat, 3 days too late.
+        Crake promised Goose Green for hives and orchard. The Historians are the
+        first to smell a rat, 3 days too late.
+      """
+  })
+}
+
+test "of two clubs that smell a rat on one day, the ending names the first in the alphabet"
+    with scenarios {
+  with_game(() => {
+    (vote, ending) = finish(
+      "--seed 11 --easy",
+      """
+        kiss engineers, kiss footballers, kiss historians, promise railway, promise organ
+        promise hives, promise trout, meet choristers gardeners, meet beekeepers choristers
+        promise ballroom, promise manure
+        """,
+    )
+    expect vote == "You 121, Crake 96"
+    expect ending == """
+      After the polls close, the gossip goes on.
+        You promised 140k of a 100k budget for organ, trout and manure, and got away
+        with trout. The Beekeepers are the first to smell a rat, 3 days too late.
+      """
+  })
+}
+
+test "the ending names the pledges that got away in the order they were made" with scenarios {
+  with_game(() => {
+    (vote, ending) = finish(
+      "--seed 108 --easy",
+      """
+        kiss anglers, kiss gardeners, kiss historians, promise pond, promise organ, promise ballroom
+        meet gardeners historians, promise railway, promise clover, promise manure, promise trout
+        """,
+    )
+    expect vote == "You 61, Crake 204"
+    expect ending == """
+      After the polls close, the gossip goes on.
+        You promised 200k of a 100k budget for organ, clover, manure and trout, and
+        got away with manure and trout. The Anglers are the first to smell a rat, 1
+        day too late.
+      """
+  })
+}
+
+test "the ending singles out no pledge when they all got away" with scenarios {
+  with_game(() => {
+    (vote, ending) = finish(
+      "--seed 0 --easy",
+      """
+        kiss dancers, kiss historians, kiss gardeners, promise trout, promise railway, promise museum
+        promise clover, meet beekeepers gardeners, meet footballers gardeners, promise ballroom
+        promise clock
+        """,
+    )
+    expect vote == "You 166, Crake 57"
+    expect ending == """
+      After the polls close, the gossip goes on.
+        You promised 150k of a 100k budget for trout, clover and clock. The Engineers
+        are the first to smell a rat, 1 day too late.
+      """
+  })
+}
+
+test "the ending says that everything came out when no pledge got away" with scenarios {
+  with_game(() => {
+    (vote, ending) = finish(
+      "--seed 0",
+      """
+        kiss engineers, kiss historians, kiss gardeners, promise pageant, promise hall, promise organ
+        promise pond, promise manure, promise orchard, meet dancers historians
+        meet beekeepers dancers
+        """,
+    )
+    expect vote == "You 97, Crake 126"
+    expect ending == "Every contradiction came out before the vote."
+  })
+}

@@ -3,16 +3,18 @@
 import ./campaign { Campaign, Move }
 import ./causes { Cause, Plot }
 import ./news { Candidate }
+import ./results
 import ./samples { play_out }
 import ./setup { Setup }
 import ./town { Club }
 
 data Turn { day: Int, candidate: Candidate, move: Move }
 
-// The clubs that know by polling day of the pledge in turn `made`, and when each first knew.
+// When each club first knows of the pledge in turn `made`, be that before the polls or after.
 fn days_known(invented: Setup, turns: [Turn], made: Int, origin: Club) -> Map<Club, Int> {
-  var known = Map<Club, Int>()
-  for day in 1..=12 {
+  var known = Map<Club, Int>(), day = 0
+  while known.size < Club.all.size {
+    day += 1
     for source, since in copy known {
       for club in Club.all {
         shared = invented.town.voters.count(voter => {
@@ -65,8 +67,8 @@ fn leads(invented: Setup, turns: [Turn]) -> Map<Club, Int> {
       if turn.move is :kiss(club) { lead.get_or_insert(club, 0) += 2 * sign }
       for cause in invented.causes {
         if turn.move != :promise(cause.project) { continue }
-        for club, _ in days_known(invented, turns, at, cause.project.club) {
-          heard.get_or_insert(club, []).push(cause)
+        for club, day in days_known(invented, turns, at, cause.project.club) {
+          if day <= 12 { heard.get_or_insert(club, []).push(cause) }
         }
       }
     }
@@ -79,8 +81,80 @@ fn leads(invented: Setup, turns: [Turn]) -> Map<Club, Int> {
   lead
 }
 
-test "every club's vote is the model's" (seed: u64, choices: [u8; 22]) {
-  invented = setup.invent(seed)
+data Promise { cause: Cause, known: Map<Club, Int> }
+
+// The candidate's pledges of this plot, or of money if there's none, in the order they were made.
+fn promises_of(invented: Setup, turns: [Turn], candidate: Candidate, plot: Plot?) -> List<Promise> {
+  var promises = List<Promise>()
+  for at, turn in turns {
+    for cause in invented.causes {
+      if turn.candidate != candidate or turn.move != :promise(cause.project) { continue }
+      needs: Plot? = if cause.cost is :land(land) { land } else { none }
+      if needs == plot {
+        promises.push(Promise { cause, known: days_known(invented, turns, at, cause.project.club) })
+      }
+    }
+  }
+
+  promises
+}
+
+fn spent_on(promises: [Promise]) -> Int {
+  promises.sum(promise => if promise.cause.cost is :money(price) { price } else { 0 })
+}
+
+// These are all for one resource.
+fn is_too_much(promises: [Promise]) -> Bool {
+  spent_on(promises) > 100 or promises.count(promise => promise.cause.cost is :land(_)) > 1
+}
+
+// The first day on which the club knows of this pledge, and of too many of those that it's among.
+fn day_caught(promise: Promise, among: [Promise], club: Club) -> Int {
+  var day = promise.known[club]
+  while not is_too_much(among.filter(other => other.known[club] <= day)) { day += 1 }
+  day
+}
+
+fn names_of(promises: [Promise]) -> Text {
+  var names = ""
+  for at, promise in promises {
+    if at > 0 {
+      names.add(if at == promises.size - 1 { " and " } else { ", " })
+    }
+
+    names.add(promise.cause.project.name)
+  }
+
+  names
+}
+
+// The whole ending, on one line.
+fn ending(invented: Setup, turns: [Turn]) -> Text {
+  var entries = ""
+  for (candidate, who) in [(Candidate.player, "You"), (:rival, "Crake")] {
+    for plot in [none, some(Plot.mill), some(Plot.green)] {
+      made = promises_of(invented, turns, candidate, plot)
+      if not is_too_much(made) { continue }
+      got_away = made.filter(promise => Club.all.all(club => day_caught(promise, made, club) > 12))
+      catches = got_away.flat_map(promise => {
+        Club.all.map(club => (day_caught(promise, made, club), club.title))
+      })
+
+      (day, finders) = catches.min() else continue
+      what = if plot is some(land) { "{land.title}" } else { "{spent_on(made)}k of a 100k budget" }
+      entries.add(" {who} promised {what} for {names_of(made)}")
+      if got_away.size < made.size { entries.add(", and got away with {names_of(got_away)}") }
+      delay = if day == 13 { "1 day" } else { "{day - 12} days" }
+      entries.add(". The {finders} are the first to smell a rat, {delay} too late.")
+    }
+  }
+
+  if entries.is_empty() { return "Every contradiction came out before the vote." }
+  "After the polls close, the gossip goes on.{entries}"
+}
+
+// Has the game itself play to polling day, with each choice picking one of the legal moves.
+fn played(invented: Setup, choices: [u8; 22]) -> (Campaign, List<Turn>) {
   var campaign = Campaign(invented), turns = List<Turn>()
   play_out(edit campaign, now => {
     moves = now.legal_moves()
@@ -90,6 +164,12 @@ test "every club's vote is the model's" (seed: u64, choices: [u8; 22]) {
     move
   })
 
+  (campaign, turns)
+}
+
+test "every club's vote is the model's" (seed: u64, choices: [u8; 22]) {
+  invented = setup.invent(seed)
+  (campaign, turns) = played(invented, choices)
   count = campaign.forecast()
   for club, lead in leads(invented, turns) {
     members = invented.town.voters.filter(voter => voter.home == club)
@@ -97,4 +177,11 @@ test "every club's vote is the model's" (seed: u64, choices: [u8; 22]) {
     vote = count.clubs[Int(club)]
     expect (vote.lead(), vote.for_player, vote.for_rival) == (lead, won, members.size - won)
   }
+}
+
+test "the ending is the model's" (seed: u64, choices: [u8; 22]) {
+  invented = setup.invent(seed)
+  (campaign, turns) = played(invented, choices)
+  printed = results.aftermath(invented.town, campaign.news)
+  expect printed.replace("\n  ", " ") == ending(invented, turns)
 }

@@ -20,6 +20,9 @@ SPEC.md is a short brief. These are the readings that matter most, should the ow
 4. Every voter is counted once, and the reasons given for a club's vote add up to it.
 5. Each baby is kissed once, and nobody promises anything until the babies have run out.
 6. The computer plays by my rules, and prefers any pledge that gossip won't expose by polling day.
+7. The ending names every pledge that got away, and never says that one got away if a club caught it
+   in time. A pledge got away if all its candidate's pledges together overdraw its resource, and no
+   club has caught it out (`!` in the news table) by polling day.
 
 ## Other rules
 - Crake moves first each day, and the player has the last word. Both see everything.
@@ -31,6 +34,13 @@ SPEC.md is a short brief. These are the readings that matter most, should the ow
 - A kiss counts with the baby's club alone, and isn't passed on.
 - A club takes its penalty once for the budget and once for each plot, however many pledges clash.
 - A town has an odd number of voters and nobody abstains, so there's never a tie.
+- The ending has an entry for each candidate and resource with a pledge that got away: the player's
+  before Crake's, each in the order budget, Mill Field, Goose Green. With no entry, it says that
+  every contradiction came out before the vote.
+- An entry lists all the pledges of its resource. If only some got away, it adds "and got away with"
+  and those, in the order they were made.
+- An entry's club and delay are those of the first club to catch out any of its pledges that got
+  away, as gossip goes on. A tie goes to the first club in the alphabet.
 - A mistyped or refused move costs no turn.
 - `quit`, or the end of the input, ends the game with no count and exit code 0. A bad option or
   unreadable input exits with 2.

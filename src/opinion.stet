@@ -50,3 +50,9 @@ pub fn opinion_of(candidate: Candidate, club: Club, news: News, kisses: [Kiss]) 
   believed = heard.filter(cause => not contradictions.any(conflict => conflict.causes.has(cause)))
   Opinion { club, kissed_baby: kisses.has(Kiss { candidate, club }), believed, contradictions }
 }
+
+// Whether the club has caught this pledge out. It may have caught others for the same resource,
+// and not have heard of this one.
+pub fn has_caught(news: News, club: Club, candidate: Candidate, cause: Cause) -> Bool {
+  opinion_of(candidate, club, news, []).contradictions.any(conflict => conflict.causes.has(cause))
+}

@@ -1,9 +1,9 @@
 // Explains a count, and what comes out after it.
 import ./campaign { Campaign, polling_day }
-import ./causes { Resource, conflicts_among }
+import ./causes { Cause, Conflict, conflicts_among }
 import ./count { ClubVote, Count }
 import ./news { Candidate, News }
-import ./opinion { contradiction_penalty, kiss_points, opinion_of }
+import ./opinion { contradiction_penalty, has_caught, kiss_points }
 import ./town { Club, Town }
 import ./words
 
@@ -80,17 +80,36 @@ pub fn declaration(count: Count, town_name: Str) -> Text {
   "You {yours}, Crake {theirs}, of {yours + theirs} voters. {winner} the new mayor of {town_name}!"
 }
 
-// Says when each contradiction that no club caught in time will come out.
+// A contradiction, with those of its pledges that no club has caught out.
+data Getaway { conflict: Conflict, uncaught: List<Cause> }
+
+fn getaways(news: News, candidate: Candidate) -> List<Getaway> {
+  conflicts_among(news.platform(candidate))
+    .map(conflict => Getaway {
+      conflict,
+      uncaught: uncaught_among(conflict.causes, news, candidate),
+    })
+    .filter(getaway => not getaway.uncaught.is_empty())
+}
+
+fn uncaught_among(causes: [Cause], news: News, candidate: Candidate) -> List<Cause> {
+  causes.filter(cause => not Club.all.any(club => has_caught(news, club, candidate, cause)))
+}
+
+// Says which pledges got away, given the news on polling day, and when they'll come out.
 pub fn aftermath(town: Town, news: News) -> Text {
   var lines = List<Text>()
   for candidate in Candidate.all {
-    for conflict in conflicts_among(news.platform(candidate)) {
-      (day, club) = first_to_catch(town, news, candidate, conflict.resource)
-      if day <= polling_day { continue }
+    for getaway in getaways(news, candidate) {
+      var promise = "{words.name(candidate)} promised {words.contradiction(getaway.conflict)}"
+      if getaway.uncaught != getaway.conflict.causes {
+        promise.add(", and got away with {words.cause_names(getaway.uncaught)}")
+      }
+
+      (day, club) = first_to_catch(town, news, candidate, getaway.uncaught)
       delay = (day - polling_day).with_noun("day", "days")
-      promise = "{words.name(candidate)} promised {words.contradiction(conflict)}."
       discovery = "The {club.title} are the first to smell a rat, {delay} too late."
-      lines.push(words.wrapped("{promise} {discovery}", "  "))
+      lines.push(words.wrapped("{promise}. {discovery}", "  "))
     }
   }
 
@@ -103,13 +122,12 @@ fn first_to_catch(
   town: Town,
   at_the_polls: News,
   candidate: Candidate,
-  resource: Resource,
+  causes: [Cause],
 ) -> (Int, Club) {
   var news = copy at_the_polls
   loop {
     for club in Club.all {
-      caught = opinion_of(candidate, club, news, []).contradictions
-      if caught.any(conflict => conflict.resource == resource) { return (news.today, club) }
+      if causes.any(cause => has_caught(news, club, candidate, cause)) { return (news.today, club) }
     }
 
     news.pass_night(town)

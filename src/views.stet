@@ -3,7 +3,7 @@ import unicode
 import ./campaign { Campaign }
 import ./causes { Cause, ally_delight, budget }
 import ./news { Candidate, Pledge }
-import ./opinion { kiss_points, opinion_of }
+import ./opinion { has_caught, kiss_points }
 import ./setup { Setup, row_size }
 import ./town { Club }
 import ./words
@@ -98,8 +98,7 @@ pub fn news(campaign: Campaign) -> Text {
 fn news_cell(campaign: Campaign, pledge: Pledge, club: Club) -> Text {
   day = pledge.heard_on(club) else return "."
   if day > campaign.day() { return "{day}" }
-  opinion = opinion_of(pledge.candidate, club, campaign.news, campaign.kisses)
-  if opinion.believed.has(pledge.cause) { "*" } else { "!" }
+  if has_caught(campaign.news, club, pledge.candidate, pledge.cause) { "!" } else { "*" }
 }
 
 pub fn standing(campaign: Campaign) -> Text {

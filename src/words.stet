@@ -35,7 +35,7 @@ pub fn listed(items: [Text]) -> Text {
   "{items[..items.size - 1].join(", ")} and {items[items.size - 1]}"
 }
 
-fn cause_names(causes: [Cause]) -> Text { listed(causes.map(cause => "{cause.project.name}")) }
+pub fn cause_names(causes: [Cause]) -> Text { listed(causes.map(cause => "{cause.project.name}")) }
 
 // Follows the word "promised".
 pub fn contradiction(conflict: Conflict) -> Text {

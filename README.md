@@ -43,11 +43,15 @@ too late.
   meetings, and a refused move changes nothing.
 - The computer only picks legal moves. It only makes a pledge that its forecast says will be exposed
   by polling day if the forecast says so of every pledge that's open to it.
+- The list that the ending is written from has every pledge that got away, and no other: each one
+  whose budget or plot its candidate overdrew, and that no club has caught out.
 
 ## What's only tested
 
 - How many nights gossip takes, what each kiss, pledge and contradiction is worth, and so the
   forecast. Random whole elections are compared with a separate model of the rules.
+- That the ending prints that list as of polling day, in order, with the right club and delay. The
+  model words the whole ending of those elections too.
 - That the printed reasons add up to each club's printed vote, and all the other text.
 - That an invented town is connected and can't tie, and that every campaign reaches polling day with
   no panic.

@@ -67,11 +67,23 @@ pub spec fn can_deliver(causes: [Cause]) -> Bool {
     and every plot: Plot { causes.count(cause => cause.cost == :land(plot)) <= 1 }
 }
 
+// Whether the cause is one of these, and together they overdraw its resource.
+pub spec fn is_in_conflict(cause: Cause, causes: [Cause]) -> Bool {
+  causes.has(cause) and match cause.cost {
+    :money(_) => money_needed(causes) > budget
+    :land(plot) => causes.count(other => other.cost == :land(plot)) > 1
+  }
+}
+
 // Returns one conflict for each resource that these causes overdraw.
 pub fn conflicts_among(causes: [Cause]) -> List<Conflict> {
   claim result.is_empty() == can_deliver(causes)
   claim every conflict in result {
     not can_deliver(conflict.causes) and every cause in conflict.causes { causes.has(cause) }
+  }
+
+  claim every cause: Cause {
+    result.any(conflict => conflict.causes.has(cause)) == is_in_conflict(cause, causes)
   }
 
   var conflicts = List<Conflict>()

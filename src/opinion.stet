@@ -1,5 +1,5 @@
 // What a club makes of a candidate.
-import ./causes { Cause, Conflict, can_deliver, conflicts_among }
+import ./causes { Cause, Conflict, can_deliver, conflicts_among, is_in_conflict }
 import ./news { Candidate, News }
 import ./town { Club }
 
@@ -54,5 +54,7 @@ pub fn opinion_of(candidate: Candidate, club: Club, news: News, kisses: [Kiss]) 
 // Whether the club has caught this pledge out. It may have caught others for the same resource,
 // and not have heard of this one.
 pub fn has_caught(news: News, club: Club, candidate: Candidate, cause: Cause) -> Bool {
+  claim result == is_in_conflict(cause, news.heard_by(club, candidate))
+
   opinion_of(candidate, club, news, []).contradictions.any(conflict => conflict.causes.has(cause))
 }

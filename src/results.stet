@@ -1,9 +1,9 @@
 // Explains a count, and what comes out after it.
 import ./campaign { Campaign, polling_day }
-import ./causes { Cause, Conflict, conflicts_among }
+import ./causes { Cause, Conflict, conflicts_among, is_in_conflict }
 import ./count { ClubVote, Count }
 import ./news { Candidate, News }
-import ./opinion { contradiction_penalty, has_caught, kiss_points }
+import ./opinion { contradiction_penalty, has_caught, kiss_points, opinion_of }
 import ./town { Club, Town }
 import ./words
 
@@ -83,7 +83,32 @@ pub fn declaration(count: Count, town_name: Str) -> Text {
 // A contradiction, with those of its pledges that no club has caught out.
 data Getaway { conflict: Conflict, uncaught: List<Cause> }
 
+spec fn is_unnoticed(news: News, candidate: Candidate, cause: Cause) -> Bool {
+  every club: Club { not is_in_conflict(cause, news.heard_by(club, candidate)) }
+}
+
+spec fn got_away(news: News, candidate: Candidate, cause: Cause) -> Bool {
+  is_in_conflict(cause, news.platform(candidate)) and is_unnoticed(news, candidate, cause)
+}
+
 fn getaways(news: News, candidate: Candidate) -> List<Getaway> {
+  // Every pledge that got away is here, and no other is said to have.
+  claim every cause: Cause {
+    result.any(getaway => getaway.uncaught.has(cause)) == got_away(news, candidate, cause)
+  }
+
+  // So there's nothing to tell just when no pledge got away.
+  claim every getaway in result { not getaway.uncaught.is_empty() }
+
+  // No club punished the candidate at the polls for a pledge that's said to have got away.
+  claim every getaway in result {
+    every club: Club {
+      every conflict in opinion_of(candidate, club, news, []).contradictions {
+        every cause in getaway.uncaught { not conflict.causes.has(cause) }
+      }
+    }
+  }
+
   conflicts_among(news.platform(candidate))
     .map(conflict => Getaway {
       conflict,
@@ -93,6 +118,10 @@ fn getaways(news: News, candidate: Candidate) -> List<Getaway> {
 }
 
 fn uncaught_among(causes: [Cause], news: News, candidate: Candidate) -> List<Cause> {
+  claim every cause: Cause {
+    result.has(cause) == (causes.has(cause) and is_unnoticed(news, candidate, cause))
+  }
+
   causes.filter(cause => not Club.all.any(club => has_caught(news, club, candidate, cause)))
 }
 

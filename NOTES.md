@@ -1,16 +1,7 @@
 # Notes
 
 ## Open questions
-SPEC.md is a short brief. These are the readings that matter most, should the owner want others.
-
-- **May a candidate stay honest?** Not to the end. There's no passing, meetings are limited, and the
-  campaign outlasts what the budget and the land can cover. In trial games where passing was free,
-  nobody sensible ever contradicted themselves.
-- **Which pledges are "involved" when money runs out?** All of that candidate's money pledges that
-  the club has heard, once those add up to more than the budget. The club doesn't wait for one that
-  it hasn't heard of, and doesn't hold that one against anybody.
-- **Where does a member of two clubs vote?** With one of them, their home club, and by its opinion
-  alone. In the other they only carry news.
+None.
 
 ## Rules that must always hold
 1. A club never punishes me for a contradiction until it has heard every pledge in it.
@@ -26,6 +17,13 @@ SPEC.md is a short brief. These are the readings that matter most, should the ow
 
 ## Other rules
 - Crake moves first each day, and the player has the last word. Both see everything.
+- Nobody may pass. Meetings are limited, and the campaign outlasts what the budget and the land can
+  cover, so no candidate can stay honest to the end.
+- Once the money pledges that a club has heard from a candidate add up to more than the budget, it
+  believes none of them. It doesn't wait for one that it hasn't heard of, or hold that one against
+  anybody.
+- A member of two clubs votes with their home club, by its opinion alone. In the other they only
+  carry news.
 - A cause can be promised once, by one candidate. The two candidates' pledges never conflict.
 - A pledge is made in front of the club that wants it. A second club likes it too, once it hears.
 - Gossip takes four nights between clubs that share one member, three with two, and two with three.

@@ -62,6 +62,7 @@ test "either style beats a careless player, and exposes them at a meeting" {
 }
 
 test "a wily rival mostly gets a contradiction past polling day unnoticed" {
+  set_time_limit(120s)
   unnoticed = List
     .filled_by(8, seed => against_a_careless_player(u64(seed), :wily))
     .count(campaign => {

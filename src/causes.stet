@@ -75,6 +75,14 @@ pub spec fn is_in_conflict(cause: Cause, causes: [Cause]) -> Bool {
   }
 }
 
+// Whether these causes need more of this resource than the town has.
+pub spec fn overdraws(causes: [Cause], resource: Resource) -> Bool {
+  match resource {
+    :treasury => money_needed(causes) > budget
+    :plot(plot) => causes.count(cause => cause.cost == :land(plot)) > 1
+  }
+}
+
 // Returns one conflict for each resource that these causes overdraw.
 pub fn conflicts_among(causes: [Cause]) -> List<Conflict> {
   claim result.is_empty() == can_deliver(causes)
@@ -84,6 +92,18 @@ pub fn conflicts_among(causes: [Cause]) -> List<Conflict> {
 
   claim every cause: Cause {
     result.any(conflict => conflict.causes.has(cause)) == is_in_conflict(cause, causes)
+  }
+
+  // Each overdrawn resource is named once, so it's punished once, and no other is named.
+  claim result.map(conflict => conflict.resource)
+    == [Resource.treasury, :plot(:mill), :plot(:green)].filter(it => overdraws(causes, it))
+
+  // A conflict has all the causes that draw on the resource that it names, in order, and no others.
+  claim every conflict in result {
+    conflict.causes == match conflict.resource {
+      :treasury => causes.filter(cause => cause.cost is :money(_))
+      :plot(plot) => causes.filter(cause => cause.cost == :land(plot))
+    }
   }
 
   var conflicts = List<Conflict>()

@@ -118,6 +118,13 @@ pub fn News.heard_by(self, club: Club, candidate: Candidate) -> List<Cause> {
     if pledge.candidate == candidate and pledge.is_known_to(club) { result.has(pledge.cause) }
   }
 
+  // Each counts once, and there's nothing else.
+  claim every cause: Cause {
+    result.count_of(cause) == @pledges.count(pledge => {
+      pledge.candidate == candidate and pledge.is_known_to(club) and pledge.cause == cause
+    })
+  }
+
   claim if can_deliver(@platform(candidate)) { can_deliver(result) }
 
   proof a_part_needs_no_more(@pledges, club, candidate)
@@ -131,6 +138,11 @@ pub fn News.platform(self, candidate: Candidate) -> List<Cause> {
   claim result.size == @pledges.count(pledge => pledge.candidate == candidate)
   claim every pledge in @pledges {
     if pledge.candidate == candidate { result.has(pledge.cause) }
+  }
+
+  claim every cause: Cause {
+    result.count_of(cause)
+      == @pledges.count(pledge => pledge.candidate == candidate and pledge.cause == cause)
   }
 
   @pledges.filter(pledge => pledge.candidate == candidate).map(pledge => pledge.cause)

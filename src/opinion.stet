@@ -1,5 +1,5 @@
 // What a club makes of a candidate.
-import ./causes { Cause, Conflict, can_deliver, conflicts_among, is_in_conflict }
+import ./causes { Cause, Conflict, Plot, can_deliver, conflicts_among, is_in_conflict, overdraws }
 import ./news { Candidate, News }
 import ./town { Club }
 
@@ -18,9 +18,23 @@ pub data Opinion {
 }
 
 pub fn Opinion.points(self) -> Int {
+  // These are the numbers that the player is told.
+  claim result
+    == 2 * Int(@kissed_baby)
+      + @believed.sum(cause => pleasure(cause, @club))
+      - 2 * @contradictions.size
+
   kiss = if @kissed_baby { kiss_points } else { 0 }
   pledges = @believed.sum(cause => cause.points_from(@club))
   kiss + pledges - contradiction_penalty * @contradictions.size
+}
+
+spec fn pleasure(cause: Cause, club: Club) -> Int {
+  if cause.project.club == club { cause.delight } else if cause.ally == club { 2 } else { 0 }
+}
+
+spec fn resources_overdrawn(causes: [Cause]) -> Int {
+  Int(overdraws(causes, :treasury)) + Plot.all.count(plot => overdraws(causes, :plot(plot)))
 }
 
 pub spec fn has_heard(news: News, club: Club, candidate: Candidate, cause: Cause) -> Bool {
@@ -44,6 +58,27 @@ pub fn opinion_of(candidate: Candidate, club: Club, news: News, kisses: [Kiss]) 
 
   // Nor is anyone thanked for a pledge that the club hasn't heard.
   claim every cause in result.believed { has_heard(news, club, candidate, cause) }
+
+  // It believes every pledge that it has heard, except those that it has caught out.
+  claim result.believed == news.heard_by(club, candidate)
+    .filter(cause => { not is_in_conflict(cause, news.heard_by(club, candidate)) })
+
+  // So no pledge is both rewarded and punished, and none that it has heard is forgotten.
+  claim every cause: Cause {
+    if has_heard(news, club, candidate, cause) {
+      result.believed.has(cause)
+        != result.contradictions.any(conflict => conflict.causes.has(cause))
+    }
+  }
+
+  claim result.contradictions == conflicts_among(news.heard_by(club, candidate))
+
+  // A kiss counts with the baby's club alone, and for the one who gave it.
+  claim result.club == club
+  claim result.kissed_baby == kisses.any(kiss => kiss.candidate == candidate and kiss.club == club)
+
+  // The penalty is taken once for the budget and once for each plot, however many pledges clash.
+  claim result.contradictions.size == resources_overdrawn(news.heard_by(club, candidate))
 
   heard = news.heard_by(club, candidate)
   contradictions = conflicts_among(heard)

@@ -2,7 +2,7 @@
 //
 // Only `announce`, `hold_meeting` and `pass_night` can change who has heard what.
 import ./causes { Cause, Plot, can_deliver, money_needed }
-import ./town { Club, Link, Town, club_count, share_a_member }
+import ./town { Club, Link, Town, club_count, gossip_nights, share_a_member }
 
 pub type Candidate = player | rival
 
@@ -35,8 +35,19 @@ fn Pledge.after_gossip(self, town: Town, today: Size) -> Pledge {
     if result.is_known_to(club) { could_hear_gossip(self, town, club) }
   }
 
+  claim every club: Club {
+    result.heard_on(club) == heard_by_morning(self, town, club, today)
+  }
+
   var next = self
-  for link in town.links {
+  for at, link in town.links {
+    invariant is_passed_on(self, next) and is_dated(self, next, today)
+    invariant every club: Club {
+      next.is_known_to(club)
+        == (@is_known_to(club)
+          or any done in town.links[..at] { done.to == club and @has_crossed(done, today) })
+    }
+
     if @has_crossed(link, today) { next.tell(link.to, today) }
   }
 
@@ -56,6 +67,28 @@ spec fn could_hear_gossip(pledge: Pledge, town: Town, club: Club) -> Bool {
   }
 }
 
+// Whether a club that shares a member with this one has known for long enough to have told it.
+spec fn is_gossip_due(pledge: Pledge, town: Town, club: Club, morning: Int) -> Bool {
+  any source: Club {
+    pledge.heard_on(source) is some(day)
+      and gossip_nights(town.voters, source, club) is some(nights)
+      and day + nights <= morning
+  }
+}
+
+// The day on which the club first heard, as of this morning, given the pledge as of last night.
+spec fn heard_by_morning(pledge: Pledge, town: Town, club: Club, morning: Size) -> Size? {
+  if pledge.is_known_to(club) { return pledge.heard_on(club) }
+  if is_gossip_due(pledge, town, club, morning) { morning } else { none }
+}
+
+// Each club that has only just heard has today's date, from which its own gossip is timed.
+spec fn is_dated(before: Pledge, after: Pledge, today: Int) -> Bool {
+  every club: Club {
+    if after.is_known_to(club) and not before.is_known_to(club) { after.heard_on(club) == today }
+  }
+}
+
 pub type News { pub readonly today: Size = 1, pub readonly pledges: List<Pledge> = [] }
 
 pub fn News.new() -> News { News {} }
@@ -67,6 +100,9 @@ pub fn News.announce(edit self, candidate: Candidate, cause: Cause) {
     and made.candidate == candidate
     and made.cause == cause
     and every club: Club { made.is_known_to(club) == (club == cause.project.club) }
+
+  claim @today == old @today
+  claim @pledges.last() is some(made) and made.heard_on(cause.project.club) == @today
 
   var pledge = Pledge { candidate, cause }
   pledge.tell(cause.project.club, @today)
@@ -87,6 +123,9 @@ pub fn News.hold_meeting(edit self, first: Club, second: Club) {
     }
   }
 
+  claim @today == old @today
+  claim every at, before in old @pledges { is_dated(before, @pledges[at], @today) }
+
   today = @today
   for edit pledge in @pledges {
     if pledge.is_known_to(first) or pledge.is_known_to(second) {
@@ -102,6 +141,14 @@ pub fn News.pass_night(edit self, town: Town) {
   claim every at, before in old @pledges {
     is_passed_on(before, @pledges[at]) and every club: Club {
       if @pledges[at].is_known_to(club) { could_hear_gossip(before, town, club) }
+    }
+  }
+
+  // Just the gossip that's due arrives, so none is early, late or lost.
+  claim @today == old @today + 1
+  claim every at, before in old @pledges {
+    every club: Club {
+      @pledges[at].heard_on(club) == heard_by_morning(before, town, club, @today)
     }
   }
 

@@ -44,7 +44,31 @@ pub type Campaign {
     @meetings_called_by.count(caller => caller == candidate) <= meetings_each
   }
 
-pub fn Campaign.new(take setup: Setup) -> Campaign { Campaign { setup: Frozen.of(setup) } }
+  // A cause is promised once, by one candidate.
+  claim every project: Project {
+    @news.pledges.count(pledge => pledge.cause.project == project) <= 1
+  }
+
+  // The polls open on polling day, and the campaign stops there.
+  claim 1 <= @news.today <= polling_day and (@stage == :polling) == (@news.today == polling_day)
+
+  // Each candidate makes one move a day, so nobody passes or moves twice.
+  claim every candidate: Candidate {
+    @kisses.count(kiss => kiss.candidate == candidate)
+        + @news.pledges.count(pledge => pledge.candidate == candidate)
+        + @meetings_called_by.count(caller => caller == candidate)
+      == @news.today - 1 + Int(has_moved_today(@stage, candidate))
+  }
+
+spec fn has_moved_today(stage: Stage, candidate: Candidate) -> Bool {
+  stage == :night or (stage == :turn(:player) and candidate == :rival)
+}
+
+pub fn Campaign.new(take setup: Setup) -> Campaign {
+  claim result.stage == :turn(:rival) and result.news.today == 1
+
+  Campaign { setup: Frozen.of(setup) }
+}
 
 pub fn Campaign.day(self) -> Int { @news.today }
 
@@ -64,8 +88,25 @@ pub fn Campaign.promised_by(self, project: Project) -> Candidate? {
   @news.pledges.first_where(pledge => pledge.cause.project == project)?.candidate
 }
 
+spec fn Campaign.is_past_the_babies(self) -> Bool {
+  every baby in @setup.babies {
+    any kiss in @kisses { kiss.club == baby }
+  }
+}
+
 // Why the candidate whose turn it is can't make this move, if they can't.
 pub fn Campaign.refusal(self, move: Move) -> Refusal? {
+  // The rules are the same for both candidates, and nothing else is refused.
+  claim (result is none)
+    == (@stage is :turn(mover) and match move {
+      :kiss(baby) => @setup.babies.has(baby) and @kisses.all(kiss => kiss.club != baby)
+      :promise(project) =>
+        @is_past_the_babies() and @news.pledges.all(pledge => pledge.cause.project != project)
+      :meet(first, second) => @is_past_the_babies()
+        and first != second
+        and @meetings_called_by.count_of(mover) < meetings_each
+    })
+
   :turn(candidate) = @stage else return :out_of_turn
   match move {
     :kiss(baby) if not @setup.babies.has(baby) => :no_baby
@@ -85,10 +126,28 @@ pub fn Campaign.legal_moves(self) -> List<Move> {
     if @refusal(:promise(project)) is none { result.has(:promise(project)) }
   }
 
+  claim every baby: Club {
+    if @refusal(:kiss(baby)) is none { result.has(:kiss(baby)) }
+  }
+
+  claim every first: Club {
+    every second: Club {
+      if Int(first) < Int(second) and @refusal(:meet(first, second)) is none {
+        result.has(:meet(first, second))
+      }
+    }
+  }
+
   var moves =
     Club.all.map(club => Move.kiss(club)) + Project.all.map(project => Move.promise(project))
   for at, first in Club.all {
-    for second in Club.all[at + 1..] { moves.push(:meet(first, second)) }
+    invariant every a: Club {
+      every b: Club {
+        if Int(a) < at and Int(a) < Int(b) { moves.has(:meet(a, b)) }
+      }
+    }
+
+    moves += Club.all[at + 1..].map(second => Move.meet(first, second))
   }
 
   moves.filter(move => @refusal(move) is none)
@@ -126,7 +185,7 @@ pub fn Campaign.sleep(edit self) {
   require @stage == :night
 
   @news.pass_night(@setup.town)
-  @stage = if @day() == polling_day { :polling } else { :turn(:rival) }
+  @stage = if @news.today == polling_day { :polling } else { :turn(:rival) }
 }
 
 // Who will have heard what by polling day, if from now on only gossip moves.

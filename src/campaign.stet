@@ -153,9 +153,57 @@ pub fn Campaign.legal_moves(self) -> List<Move> {
   moves.filter(move => @refusal(move) is none)
 }
 
+// The move is credited to the candidate whose turn it was, and does all that it should and no more.
+pub spec fn is_played(before: Campaign, move: Move, after: Campaign) -> Bool {
+  :turn(candidate) = before.stage else return false
+  today = before.news.today
+  after.setup == before.setup
+    and after.news.today == today
+    and after.stage == (if candidate == :rival { Stage.turn(:player) } else { Stage.night })
+    and match move {
+      :kiss(club) => after.kisses == before.kisses + [Kiss { candidate, club }]
+        and after.meetings_called_by == before.meetings_called_by
+        and after.news == before.news
+      :promise(project) => after.kisses == before.kisses
+        and after.meetings_called_by == before.meetings_called_by
+        and is_announced(before.news, after.news, candidate, project)
+        and after.news.pledges.last() is some(made)
+        and before.setup.causes.has(made.cause)
+      :meet(first, second) => after.kisses == before.kisses
+        and after.meetings_called_by == before.meetings_called_by + [candidate]
+        and have_met(before.news, after.news, first, second)
+    }
+}
+
+// There's one more pledge, which only the club that wants it has heard.
+spec fn is_announced(before: News, after: News, candidate: Candidate, project: Project) -> Bool {
+  after.pledges.last() is some(made)
+    and after.pledges == before.pledges + [made]
+    and made.candidate == candidate
+    and made.cause.project == project
+    and made.heard_on(project.club) == before.today
+    and every club: Club { made.is_known_to(club) == (club == project.club) }
+}
+
+// Each of the two clubs has heard today what only the other knew, and nothing else has changed.
+spec fn have_met(before: News, after: News, first: Club, second: Club) -> Bool {
+  after.pledges.size == before.pledges.size and every at, was in before.pledges {
+    now = after.pledges[at]
+    is_raised = was.is_known_to(first) or was.is_known_to(second)
+    now.candidate == was.candidate and now.cause == was.cause and every club: Club {
+      if is_raised and (club == first or club == second) and not was.is_known_to(club) {
+        now.heard_on(club) == before.today
+      } else {
+        now.heard_on(club) == was.heard_on(club)
+      }
+    }
+  }
+}
+
 pub fn Campaign.play(edit self, move: Move) {
   claim fails == (old @refusal(move) is not none)
   claim if fails { identical(self, old self) }
+  claim if succeeds { is_played(old self, move, self) }
 
   // By day, a pledge that's already been made only gets further at a meeting.
   claim every at, before in old @news.pledges {

@@ -1,7 +1,7 @@
 // Whose turn it is, and what they may do. Both candidates move through `Campaign.play`.
 import ./causes { Project }
 import ./count { Count, count_votes }
-import ./news { Candidate, News }
+import ./news { Candidate, News, gossip_goes_on }
 import ./opinion { Kiss }
 import ./setup { Setup }
 import ./town { Club }
@@ -232,16 +232,41 @@ pub fn Campaign.play(edit self, move: Move) {
 pub fn Campaign.sleep(edit self) {
   require @stage == :night
 
+  // Just one night's gossip happens, and then it's Crake's turn or the vote.
+  claim @news == (old @news).on_morning(@setup.town, old @news.today + 1)
+  claim @stage == if old @news.today == last_day { Stage.polling } else { Stage.turn(:rival) }
+  claim identical(self, Campaign { ..old self, news: @news, stage: @stage })
+
+  // The forecast comes true: a night never changes it, not even the last.
+  claim @news.on_morning(@setup.town, polling_day)
+    == (old @news).on_morning(@setup.town, polling_day)
+
+  proof gossip_goes_on(@news, @setup.town, @news.today + 1, polling_day)
   @news.pass_night(@setup.town)
   @stage = if @news.today == polling_day { :polling } else { :turn(:rival) }
 }
 
 // Who will have heard what by polling day, if from now on only gossip moves.
 pub fn Campaign.news_at_the_polls(self) -> News {
+  claim result == @news.on_morning(@setup.town, polling_day)
+  claim result.today == polling_day
+  claim if @stage == :polling { result == @news }
+
   var news = copy @news
-  while news.today < polling_day { news.pass_night(@setup.town) }
+  while news.today < polling_day {
+    invariant @news.today <= news.today <= polling_day
+    invariant news == @news.on_morning(@setup.town, news.today)
+
+    news.pass_night(@setup.town)
+  }
+
   news
 }
 
 // The count that would follow from that. On polling day, it's the real count.
-pub fn Campaign.forecast(self) -> Count { count_votes(@setup.town, @news_at_the_polls(), @kisses) }
+pub fn Campaign.forecast(self) -> Count {
+  claim result == count_votes(@setup.town, @news.on_morning(@setup.town, polling_day), @kisses)
+  claim if @stage == :polling { result == count_votes(@setup.town, @news, @kisses) }
+
+  count_votes(@setup.town, @news_at_the_polls(), @kisses)
+}

@@ -1,6 +1,7 @@
 // The pledges that have been made, and which clubs have heard of them.
 //
 // Only `announce`, `hold_meeting` and `pass_night` can change who has heard what.
+import arrays
 import ./causes { Cause, Plot, can_deliver, money_needed }
 import ./town { Club, Link, Town, club_count, gossip_nights, share_a_member }
 
@@ -152,9 +153,38 @@ pub fn News.pass_night(edit self, town: Town) {
     }
   }
 
+  claim self == (old self).on_morning(town, @today)
+
   @today += 1
   today = @today
   for edit pledge in @pledges { pledge = pledge.after_gossip(town, today) }
+}
+
+// The news on a later morning, if only gossip moves until then.
+pub spec fn News.on_morning(self, town: Town, morning: Size) -> News {
+  decreases morning
+  claim result.today == max(@today, morning)
+  claim result.pledges.size == @pledges.size
+  claim every at, before in @pledges { is_passed_on(before, result.pledges[at]) }
+
+  if morning <= @today { return self }
+  last_night = @on_morning(town, morning - 1)
+  News {
+    today: morning,
+    pledges: last_night.pledges.map(pledge => overnight(pledge, town, morning)),
+  }
+}
+
+spec fn overnight(pledge: Pledge, town: Town, morning: Size) -> Pledge {
+  claim result.candidate == pledge.candidate and result.cause == pledge.cause
+  claim every club: Club {
+    result.heard_on(club) == heard_by_morning(pledge, town, club, morning)
+  }
+
+  Pledge {
+    ..pledge,
+    days_heard: arrays.map(Club.all, club => heard_by_morning(pledge, town, club, morning)),
+  }
 }
 
 // What the club has heard this candidate promise.
@@ -209,4 +239,12 @@ proof fn a_part_needs_no_more(pledges: [Pledge], club: Club, candidate: Candidat
   if pledges.size > 0 {
     a_part_needs_no_more(pledges[..pledges.size - 1], club, candidate)
   }
+}
+
+// Stopping on the way makes no difference to where gossip gets.
+pub proof fn gossip_goes_on(news: News, town: Town, sooner: Size, later: Size) {
+  require sooner <= later
+  claim news.on_morning(town, sooner).on_morning(town, later) == news.on_morning(town, later)
+
+  if sooner < later { gossip_goes_on(news, town, sooner, later - 1) }
 }

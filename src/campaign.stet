@@ -1,7 +1,7 @@
 // Whose turn it is, and what they may do. Both candidates move through `Campaign.play`.
 import ./causes { Project }
 import ./count { Count, count_votes }
-import ./news { Candidate, News, gossip_goes_on }
+import ./news { Candidate, News, gossip_goes_on, is_on_time }
 import ./opinion { Kiss }
 import ./setup { Setup }
 import ./town { Club }
@@ -59,6 +59,9 @@ pub type Campaign {
         + @meetings_called_by.count(caller => caller == candidate)
       == @news.today - 1 + Int(has_moved_today(@stage, candidate))
   }
+
+  // Whatever the moves, gossip is never held up.
+  claim every pledge in @news.pledges { is_on_time(pledge, @setup.town, @news.today) }
 
 spec fn has_moved_today(stage: Stage, candidate: Candidate) -> Bool {
   stage == :night or (stage == :turn(:player) and candidate == :rival)

@@ -90,6 +90,20 @@ spec fn is_dated(before: Pledge, after: Pledge, today: Int) -> Bool {
   }
 }
 
+// No club is said to have heard in the future, and none has had to wait for a neighbor's gossip
+// longer than it takes to cross.
+pub spec fn is_on_time(pledge: Pledge, town: Town, today: Int) -> Bool {
+  every source: Club {
+    if pledge.heard_on(source) is some(day) {
+      day <= today and every club: Club {
+        if gossip_nights(town.voters, source, club) is some(nights) and day + nights <= today {
+          pledge.heard_on(club) is some(heard) and heard <= day + nights
+        }
+      }
+    }
+  }
+}
+
 pub type News { pub readonly today: Size = 1, pub readonly pledges: List<Pledge> = [] }
 
 pub fn News.new() -> News { News {} }

@@ -12,7 +12,11 @@ pub data ClubVote {
 }
 
 // How many points the player is ahead by in this club.
-pub fn ClubVote.lead(self) -> Int { @of_player.points() - @of_rival.points() }
+pub fn ClubVote.lead(self) -> Int {
+  claim result + @of_rival.points() == @of_player.points()
+
+  @of_player.points() - @of_rival.points()
+}
 
 pub fn ClubVote.opinion_of(self, candidate: Candidate) -> read Opinion {
   if candidate == :player { @of_player } else { @of_rival }
@@ -21,6 +25,9 @@ pub fn ClubVote.opinion_of(self, candidate: Candidate) -> read Opinion {
 pub data Count { clubs: List<ClubVote> }
 
 pub fn Count.votes_for(self, candidate: Candidate) -> Int {
+  claim result
+    == @clubs.sum(vote => if candidate == :player { vote.for_player } else { vote.for_rival })
+
   match candidate {
     :player => @clubs.sum(vote => vote.for_player)
     :rival => @clubs.sum(vote => vote.for_rival)
@@ -29,6 +36,9 @@ pub fn Count.votes_for(self, candidate: Candidate) -> Int {
 
 // This is negative for a candidate who's behind.
 pub fn Count.majority_of(self, candidate: Candidate) -> Int {
+  spec margin = @clubs.sum(vote => vote.for_player) - @clubs.sum(vote => vote.for_rival)
+  claim result == if candidate == :player { margin } else { -margin }
+
   @votes_for(candidate) - @votes_for(candidate.opponent())
 }
 

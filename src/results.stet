@@ -16,6 +16,8 @@ pub fn explanation(campaign: Campaign) -> Text {
 }
 
 fn explain_club(vote: ClubVote, news: News) -> Text {
+  proved require vote.of_player.club == vote.club and vote.of_rival.club == vote.club
+
   split = "you {vote.for_player}, Crake {vote.for_rival}"
   var lines: List<Text> = ["{vote.club.title}: {split} ({describe_lead(vote.lead())})"]
   for candidate in Candidate.all {
@@ -36,6 +38,12 @@ fn describe_lead(lead: Int) -> Text {
 }
 
 fn reasons(vote: ClubVote, candidate: Candidate, news: News) -> List<Reason> {
+  proved require vote.of_player.club == vote.club and vote.of_rival.club == vote.club
+
+  // The reasons add up to the points that the vote went by.
+  claim result.sum(reason => reason.points)
+    == if candidate == :player { vote.of_player.points() } else { vote.of_rival.points() }
+
   club = vote.club
   opinion = vote.opinion_of(candidate)
   var found = List<Reason>()
@@ -74,6 +82,15 @@ fn reasons(vote: ClubVote, candidate: Candidate, news: News) -> List<Reason> {
 }
 
 pub fn declaration(count: Count, town_name: Str) -> Text {
+  // Whoever has more votes is named as the mayor.
+  claim if count.votes_for(:player) > count.votes_for(:rival) {
+    result.ends_with("You are the new mayor of {town_name}!")
+  }
+
+  claim if count.votes_for(:rival) > count.votes_for(:player) {
+    result.ends_with("Crake is the new mayor of {town_name}!")
+  }
+
   yours = count.votes_for(:player)
   theirs = count.votes_for(:rival)
   winner = if yours > theirs { "You are" } else { "Crake is" }

@@ -1,6 +1,7 @@
 // One game, as a conversation: a line comes in, and text goes out.
 import ./campaign { Campaign, Move, Refusal, last_day, meetings_each, polling_day }
 import ./commands { Page }
+import ./count { count_votes }
 import ./manual
 import ./results
 import ./rival { Style }
@@ -89,6 +90,15 @@ fn Session.prompt(self) -> Text {
 }
 
 fn Session.election(self) -> List<Text> {
+  proved require @campaign.stage == :polling and @campaign.news.today == polling_day
+
+  // The result and the ending both go by the news as it really stands on polling day.
+  spec town = @campaign.setup.town
+  spec count = count_votes(town, @campaign.news, @campaign.kisses)
+  claim result.size == 3
+  claim result[1] == results.declaration(count, @campaign.setup.name)
+  claim result[2] == results.aftermath(town, @campaign.news)
+
   [
     results.explanation(@campaign),
     results.declaration(@campaign.forecast(), @campaign.setup.name),

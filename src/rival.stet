@@ -1,6 +1,9 @@
 // The computer's candidate. It sees what the player can see, and only proposes moves.
-import ./campaign { Campaign, Move, last_day }
+import ./campaign { Campaign, Move, is_played, last_day, polling_day }
+import ./causes { Cause, Project, conflicts_among, is_in_conflict }
 import ./news { Candidate }
+import ./opinion { Opinion }
+import ./town { Club }
 
 // A hasty rival only forecasts the count after each move. A wily one imagines the rest of the
 // campaign too, with both sides playing hastily.
@@ -36,11 +39,48 @@ fn discreet_moves(campaign: Campaign, candidate: Candidate) -> List<Move> {
 
 // Whether this is a pledge that some club will have caught in a contradiction by polling day.
 fn is_found_out(campaign: Campaign, candidate: Candidate, move: Move) -> Bool {
+  claim result
+    == (move is :promise(project)
+      and is_caught_by_the_polls(after(campaign, move), candidate, project))
+
   :promise(project) = move else return false
-  after(campaign, move).forecast().clubs.any(vote => {
+  future = after(campaign, move)
+  count = future.forecast()
+  spec at_the_polls = future.news.on_morning(future.setup.town, polling_day)
+  prove every club: Club { count.clubs[Int(club)].club == club }
+  prove every vote in count.clubs {
     vote.opinion_of(candidate).contradictions
-      .any(conflict => { conflict.causes.any(cause => cause.project == project) })
-  })
+      == conflicts_among(at_the_polls.heard_by(vote.club, candidate))
+  }
+
+  prove every vote in count.clubs {
+    is_punished(vote.opinion_of(candidate), project)
+      == clashes(at_the_polls.heard_by(vote.club, candidate), project)
+  } by {
+    same_pledges(vote.opinion_of(candidate), at_the_polls.heard_by(vote.club, candidate), project)
+  }
+
+  count.clubs.any(vote => is_punished(vote.opinion_of(candidate), project))
+}
+
+fn is_punished(opinion: Opinion, project: Project) -> Bool {
+  opinion.contradictions.any(conflict => conflict.causes.any(cause => cause.project == project))
+}
+
+proof fn same_pledges(opinion: Opinion, heard: List<Cause>, project: Project) {
+  require opinion.contradictions == conflicts_among(heard)
+  claim is_punished(opinion, project) == clashes(heard, project)
+}
+
+spec fn clashes(heard: [Cause], project: Project) -> Bool {
+  any cause in heard { cause.project == project and is_in_conflict(cause, heard) }
+}
+
+// Whether some club will have heard this pledge and too many others for its resource by polling
+// day, if only gossip moves.
+spec fn is_caught_by_the_polls(campaign: Campaign, candidate: Candidate, project: Project) -> Bool {
+  at_the_polls = campaign.news.on_morning(campaign.setup.town, polling_day)
+  any club: Club { clashes(at_the_polls.heard_by(club, candidate), project) }
 }
 
 fn hasty_worth(campaign: Campaign, candidate: Candidate, move: Move) -> Int {
@@ -64,6 +104,8 @@ fn wily_worth(campaign: Campaign, candidate: Candidate, move: Move) -> Int {
 }
 
 fn after(take campaign: Campaign, move: Move) -> Campaign {
+  claim is_played(old campaign, move, result)
+
   campaign.play(move) catch _ { panic("only legal moves are weighed") }
   campaign
 }

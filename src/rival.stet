@@ -23,12 +23,24 @@ pub fn choose_move(campaign: Campaign, candidate: Candidate, style: Style) -> Mo
     }
   }
 
-  best = discreet_moves(campaign, candidate).max_by(move => match style {
+  // It passes up no meeting, kiss or safe pledge that's worth more than the move that it makes.
+  claim every move in campaign.legal_moves() {
+    if move is not :promise(_) or not is_found_out(campaign, candidate, move) {
+      worth(campaign, candidate, style, move) <= worth(campaign, candidate, style, result)
+    }
+  }
+
+  best = discreet_moves(campaign, candidate).max_by(move => worth(campaign, candidate, style, move))
+  best else panic("there's a cause for every turn")
+}
+
+fn worth(campaign: Campaign, candidate: Candidate, style: Style, move: Move) -> Int {
+  claim if style == :hasty { result == hasty_worth(campaign, candidate, move) }
+
+  match style {
     :hasty => hasty_worth(campaign, candidate, move)
     :wily => wily_worth(campaign, candidate, move)
-  })
-
-  best else panic("there's a cause for every turn")
+  }
 }
 
 fn discreet_moves(campaign: Campaign, candidate: Candidate) -> List<Move> {
@@ -84,6 +96,10 @@ spec fn is_caught_by_the_polls(campaign: Campaign, candidate: Candidate, project
 }
 
 fn hasty_worth(campaign: Campaign, candidate: Candidate, move: Move) -> Int {
+  // It's the majority in the forecast, less 15 for a meeting that could have been kept.
+  claim after(campaign, move).forecast().majority_of(candidate) - result
+    == if move is :meet(_, _) and campaign.news.today < last_day { 15 } else { 0 }
+
   majority = after(campaign, move).forecast().majority_of(candidate)
   is_spent_early = move is :meet(_, _) and campaign.day() < last_day
   if is_spent_early { majority - kept_meeting_worth } else { majority }

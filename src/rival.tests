@@ -1,4 +1,5 @@
 import ./causes { Project, conflicts_among }
+import ./count { count_votes }
 import ./samples { after_the_babies, play_out }
 import ./setup
 
@@ -59,6 +60,45 @@ test "either style beats a careless player, and exposes them at a meeting" {
   })
 
   expect exposures > 0 and campaign.forecast().majority_of(:rival) > 0
+}
+
+// Crake's last turn, after random moves in which he has kept his meetings.
+fn last_turn(seed: u64, choices: [u8; 14]) -> Campaign {
+  var campaign = after_the_babies(seed)
+  for choice in choices {
+    is_crake = mover(campaign) == :rival
+    moves = campaign.legal_moves().filter(move => move is :promise(_) or not is_crake)
+    campaign.play(moves[Int(choice) % moves.size])
+    if campaign.stage == :night { campaign.sleep() }
+  }
+
+  campaign
+}
+
+// Crake's majority in the real count, if the player answers this move as well as can be.
+fn worst_result(campaign: Campaign, move: Move) -> Int {
+  moved = after(campaign, move)
+  majorities = moved.legal_moves().map(reply => {
+    var ended = after(moved, reply)
+    ended.sleep()
+    count = count_votes(ended.setup.town, ended.news, ended.kisses)
+    count.votes_for(:rival) - count.votes_for(:player)
+  })
+
+  majorities.min() else panic("the player has a move")
+}
+
+test "on the last day, no meeting would have served a wily rival better" (
+  seed: u64,
+  choices: [u8; 14],
+) {
+  set_time_limit(120s)
+  campaign = last_turn(seed, choices)
+  expect campaign.day() == last_day and campaign.meetings_left(:rival) == 2
+  achieved = worst_result(campaign, choose_move(campaign, :rival, :wily))
+  for meeting in campaign.legal_moves().filter(move => move is :meet(_, _)) {
+    expect worst_result(campaign, meeting) <= achieved
+  }
 }
 
 test "a wily rival mostly gets a contradiction past polling day unnoticed" {

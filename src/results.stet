@@ -163,15 +163,42 @@ pub fn aftermath(town: Town, news: News) -> Text {
   "After the polls close, the gossip goes on.\n{lines.join("\n")}"
 }
 
+spec fn catches_any(news: News, club: Club, candidate: Candidate, causes: [Cause]) -> Bool {
+  any cause in causes { is_in_conflict(cause, news.heard_by(club, candidate)) }
+}
+
 // This ends because gossip reaches every club of an invented town.
 fn first_to_catch(
   town: Town,
   at_the_polls: News,
   candidate: Candidate,
   causes: [Cause],
-) -> (Int, Club) {
+) -> (Size, Club) {
+  spec day = result.0
+  spec finder = result.1
+  claim day >= at_the_polls.today
+  claim catches_any(at_the_polls.on_morning(town, day), finder, candidate, causes)
+
+  // No club catches one on an earlier day, or on that day and earlier in the alphabet.
+  claim every earlier in at_the_polls.today..day {
+    every club: Club {
+      not catches_any(at_the_polls.on_morning(town, earlier), club, candidate, causes)
+    }
+  }
+
+  claim every club in Club.all[..Int(finder)] {
+    not catches_any(at_the_polls.on_morning(town, day), club, candidate, causes)
+  }
+
   var news = copy at_the_polls
   loop {
+    invariant news.today >= at_the_polls.today and news == at_the_polls.on_morning(town, news.today)
+    invariant every earlier in at_the_polls.today..news.today {
+      every club: Club {
+        not catches_any(at_the_polls.on_morning(town, earlier), club, candidate, causes)
+      }
+    }
+
     for club in Club.all {
       if causes.any(cause => has_caught(news, club, candidate, cause)) { return (news.today, club) }
     }

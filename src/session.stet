@@ -26,6 +26,10 @@ pub fn start(seed: u64, style: Style) -> (Session, Text) {
 pub fn Session.is_over(self) -> Bool { @has_quit or @campaign.stage == :polling }
 
 pub fn Session.respond(edit self, line: Str) -> Text {
+  // Only a legal move changes the campaign. A mistake, a refusal, a page or a `try` costs no turn.
+  claim @campaign == old @campaign
+    or (commands.parse(line) returns some(:play(move)) and (old @campaign).refusal(move) is none)
+
   command = commands.parse(line) catch mistake { return mistake.advice }
   match command {
     none => @prompt()

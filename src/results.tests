@@ -1,4 +1,5 @@
-import ./samples { cause, chain_town, exposed_campaign, play_out }
+import ./causes { Project }
+import ./samples { after_the_babies, cause, chain_town, exposed_campaign, play_out }
 import ./setup
 
 // Reads the printed count as a voter would, and works each club's vote out again from it.
@@ -23,7 +24,15 @@ test "the printed reasons add up to each club's vote" (seed: u64, choices: [u8; 
 
     members = campaign.setup.town.voters.filter(voter => voter.home == club)
     won = members.count(voter => voter.leaning + lead > 0)
-    expect lines[0].starts_with("{club.title}: you {won}, Crake {members.size - won} (")
+    margin = match lead {
+      0 => "level on points"
+      1 => "you lead by 1 point"
+      -1 => "Crake leads by 1 point"
+      _ if lead > 0 => "you lead by {lead} points"
+      else => "Crake leads by {-lead} points"
+    }
+
+    expect lines[0] == "{club.title}: you {won}, Crake {members.size - won} ({margin})"
     expect lines.all(line => line.size < 80)
     yours += won
     theirs += members.size - won
@@ -43,6 +52,30 @@ test "a club's reasons name the kiss, the pledge and the contradiction" {
       Crake  +2  kissed Ada
              +5  promised a carp pond
     """)
+}
+
+test "a second club is only said not to have heard a pledge if it won't have by polling day" (
+  seed: u64,
+  project: Project,
+  days_waited: u8,
+) {
+  // Crake's pledge comes on any of the last eight days, and the other moves are other pledges.
+  var campaign = after_the_babies(seed)
+  for _ in 0..days_waited % 8 {
+    for _ in Candidate.all {
+      other = campaign.legal_moves().first_where(move => move != :promise(project))
+      campaign.play(other else panic("there's another move"))
+    }
+
+    campaign.sleep()
+  }
+
+  campaign.play(:promise(project))
+  ally = campaign.setup.cause(project).ally
+  pledge = campaign.news_at_the_polls().pledges.last() else panic("it was just made")
+  block = explanation(campaign).split_text("\n\n").list()[Int(ally)].words().list().join(" ")
+  expect block.contains("0 promised {project.wording}, but word never got here")
+    == not pledge.is_known_to(ally)
 }
 
 // The player promises Mill Field at both ends of the chain, and the polls open that many days

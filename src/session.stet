@@ -100,6 +100,7 @@ fn Session.election(self) -> List<Text> {
   spec town = @campaign.setup.town
   spec count = count_votes(town, @campaign.news, @campaign.kisses)
   claim result.size == 3
+  claim result[0] == results.explanation(@campaign)
   claim result[1] == results.declaration(count, @campaign.setup.name)
   claim result[2] == results.aftermath(town, @campaign.news)
 

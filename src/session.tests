@@ -23,6 +23,7 @@ test "any game ends in a count after one move a day, and fits the screen" (
 
   expect session.is_over() and fits_the_screen(text)
   expect text.contains("=== Polling day ===") and text.contains("the new mayor of")
+  expect text.contains("\n\n{results.explanation(session.campaign)}\n\nYou ")
 }
 
 test "looking at a page costs no turn" {

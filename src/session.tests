@@ -34,6 +34,48 @@ test "looking at a page costs no turn" {
   expect text.ends_with("Your move: kiss BABY, or help.")
 }
 
+test "each page shows what it's named for" {
+  campaign = exposed_campaign()
+  (line, shown) = each(
+    ("map", views.map(campaign.setup)),
+    ("causes", views.causes(campaign)),
+    ("news", views.news(campaign)),
+    ("poll", "{results.explanation(campaign)}\n\n{views.standing(campaign)}"),
+    ("rules", manual.rules()),
+    ("help", "{manual.help}"),
+  )
+  var session = Session { campaign, style: :hasty }
+  expect session.respond(line).contains("{shown}\n\nYour move: ")
+}
+
+test "a morning tells what gossip exposed, and then all that the player needs to move" {
+  var session = Session { campaign: exposed_campaign(), style: :hasty }
+  _ = session.respond("promise railway")
+
+  // The Anglers get the organ on day 8 and the band on day 9, as the news table said they would.
+  expect not session.respond("promise pageant").contains("The Anglers")
+  text = session.respond("promise ballroom")
+  expect text.contains("""
+    === Day 9 of 11 ===
+      + The Engineers hear of Crake's hall, and approve.
+      ! The Anglers and Engineers find that you promised 120k of a 100k budget for
+        band and organ!
+    """)
+  now = session.campaign
+  expect text.contains(paragraphs([views.causes(now), views.news(now), views.standing(now)]))
+}
+
+test "a refusal says what's wrong with the move" {
+  var (early, _) = start(1, :hasty)
+  expect early.respond("kiss ada") == "That baby has been kissed quite enough."
+
+  var session = Session { campaign: exposed_campaign(), style: :hasty }
+  expect session.respond("meet a a") == "A meeting takes two different clubs."
+  expect session.respond("meet a b").ends_with("promise CAUSE, meet CLUB CLUB, try MOVE, or help.")
+  expect session.respond("meet a b").ends_with("Your move: promise CAUSE, try MOVE, or help.")
+  expect session.respond("meet a b") == "You've called all 2 of your meetings."
+}
+
 test "a mistake or a refused move is explained, and costs no turn" {
   (line, answer) = each(
     ("", "Your move: kiss BABY, or help."),

@@ -9,6 +9,24 @@ test "the map shows every link, and fits in 80 columns" (seed: u64) {
   expect lines.all(line => line.size <= 80)
 }
 
+test "the map gives the nights that gossip takes on each line" (seed: u64) {
+  invented = setup.invent(seed)
+  lines = map(invented).lines().map(line => "{line}")
+  for at, club in invented.layout {
+    column = at % row_size
+    if column + 1 < row_size {
+      row = lines[if at < row_size { 0 } else { 4 }]
+      shown = row[(column + 1) * map_column_width - 3..][..1].to_int()
+      expect shown == invented.town.nights_between(club, invented.layout[at + 1])
+    }
+
+    if at < row_size {
+      shown = lines[2].pad_end(80)[column * map_column_width + 4..][..1].to_int()
+      expect shown == invented.town.nights_between(club, invented.layout[at + row_size])
+    }
+  }
+}
+
 test "only the babies that are left are listed" {
   var campaign = Campaign(setup.invent(1))
   for baby in [Club.anglers, :dancers] { campaign.play(:kiss(baby)) }

@@ -22,5 +22,11 @@ done
 { head -c 10000000 /dev/zero | tr '\0' x; printf '\nquit\n'; } | "$PROGRAM" --seed 1 > out
 grep -q "That isn't a command" out
 
+# Input that can't be read isn't a withdrawal.
+code=0
+"$PROGRAM" --seed 1 < . > out 2> errors || code=$?
+[ "$code" -eq 2 ]
+grep -q 'standard input' errors
+
 "$PROGRAM" --help > out
 grep -q usage out

@@ -257,7 +257,6 @@ pub fn Campaign.news_at_the_polls(self) -> News {
 
   var news = copy @news
   while news.today < polling_day {
-    invariant @news.today <= news.today <= polling_day
     invariant news == @news.on_morning(@setup.town, news.today)
 
     news.pass_night(@setup.town)

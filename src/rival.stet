@@ -60,10 +60,6 @@ fn is_found_out(campaign: Campaign, candidate: Candidate, move: Move) -> Bool {
   count = future.forecast()
   spec at_the_polls = future.news.on_morning(future.setup.town, polling_day)
   prove every club: Club { count.clubs[Int(club)].club == club }
-  prove every vote in count.clubs {
-    vote.opinion_of(candidate).contradictions
-      == conflicts_among(at_the_polls.heard_by(vote.club, candidate))
-  }
 
   prove every vote in count.clubs {
     is_punished(vote.opinion_of(candidate), project)

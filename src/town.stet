@@ -72,10 +72,7 @@ pub fn Town.new(take voters: List<Voter>) -> Town {
   for row, from in Club.all {
     invariant every done in Club.all[..row] { has_links(links, voters, done, Club.all) }
 
-    for column, to in Club.all {
-      invariant every done in Club.all[..row] { has_links(links, voters, done, Club.all) }
-      invariant has_links(links, voters, from, Club.all[..column])
-
+    for to in Club.all {
       shared = voters.count(voter => voter.is_in(from) and voter.is_in(to))
       if from != to and shared > 0 {
         links.push(Link { from, to, nights: nights_to_cross(shared) })

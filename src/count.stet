@@ -64,6 +64,9 @@ pub fn count_votes(town: Town, news: News, kisses: [Kiss]) -> Count {
 
   clubs = Club.all.map(club => count_club(club, town.voters, news, kisses))
   proof everyone_has_one_home(town.voters)
+
+  // Without this step, the next takes a long search.
+  proof totals_match(clubs, Club.all, town.voters)
   prove clubs.sum(vote => vote.for_player + vote.for_rival) == town.voters.size
   Count { clubs }
 }
@@ -72,6 +75,20 @@ proof fn everyone_has_one_home(voters: [Voter]) {
   claim Club.all.sum(club => voters.count(voter => voter.home == club)) == voters.size
 
   if voters.size > 0 { everyone_has_one_home(voters[..voters.size - 1]) }
+}
+
+proof fn totals_match(votes: [ClubVote], clubs: [Club], voters: [Voter]) {
+  require votes.size == clubs.size
+  require every at, vote in votes {
+    vote.for_player + vote.for_rival == voters.count(voter => voter.home == clubs[at])
+  }
+
+  claim votes.sum(vote => vote.for_player + vote.for_rival)
+    == clubs.sum(club => voters.count(voter => voter.home == club))
+
+  if votes.size > 0 {
+    totals_match(votes[..votes.size - 1], clubs[..clubs.size - 1], voters)
+  }
 }
 
 fn count_club(club: Club, voters: [Voter], news: News, kisses: [Kiss]) -> ClubVote {

@@ -32,27 +32,45 @@ too late.
 
 ## What's proved
 
-- Pledges conflict exactly when they need more than the budget, or one plot twice.
-- A club only holds a contradiction against a candidate once it has heard every pledge in it, and
-  those pledges really can't all be kept. A candidate who could keep everything is never caught, and
-  one whose pledges conflict in what a club has heard always is.
-- A new pledge is known to one club. At a meeting, just those two clubs learn, and only what the
-  other knew. Overnight, a club only learns what a club that shares a member with it already knew.
-- Every voter is counted once, in their home club, by their own leaning and that club's opinions.
-- No baby is kissed twice, nothing is promised while one is left, nobody calls more than two
-  meetings, and a refused move changes nothing.
-- The computer only picks legal moves. It only makes a pledge that its forecast says will be exposed
-  by polling day if the forecast says so of every pledge that's open to it.
-- The list that the ending is written from has every pledge that got away, and no other: each one
-  whose budget or plot its candidate overdrew, and that no club has caught out.
+Each of these holds for any town and any moves, provided that the game doesn't panic or hang.
+
+- **Conflicts.** Pledges conflict exactly when they need more than the budget, or one plot twice.
+  There's one conflict for each resource that's overdrawn, with all of its pledges and no others.
+- **Opinions.** A club only holds a contradiction against a candidate once it has heard every pledge
+  in it. A candidate who could keep everything is never caught, and one whose pledges conflict in
+  what a club has heard always is. It believes just the pledges that it has heard and not caught
+  out. Its points come from those, from its own baby's kiss, and from one penalty for each resource.
+- **News.** A new pledge is known to one club. At a meeting, just those two clubs learn, and each
+  learns all that the other knew. Otherwise a club hears on the first morning that gossip is due
+  from a club that shares a member with it, never earlier or later. That takes four nights with one
+  shared member, three with two, and two with three.
+- **Moves.** Each candidate makes one move a day, Crake first, until polling day. A move is refused
+  just when the rules forbid it, and one that's allowed does what it says, to the credit of whoever
+  made it. No baby is kissed twice, nothing is promised while one is left, no cause is promised
+  twice, and nobody calls more than two meetings. A line that isn't a legal move costs no turn.
+- **The count.** Every voter is counted once, in their home club, by their own leaning and that
+  club's opinions. The list of reasons for a club's vote adds up to each candidate's points there.
+- **The forecast and the result.** The forecast counts the news as it will be on polling day if only
+  gossip moves, and no night changes it. The declaration is written from the count of the news as it
+  really stands on polling day, and names the candidate with more votes.
+- **Crake.** He only picks legal moves. He only makes a pledge that gossip will expose by polling
+  day if that's true of every pledge that's open to him. He weighs every meeting, and never passes
+  one up for a move that he rates lower. With `--easy`, that rating is his majority in the forecast,
+  less 15 for a meeting before the last day. His rating without `--easy` is only tested.
+- **The ending.** It's given the news of polling day. The list that it's written from has every
+  pledge that got away, and no other: each one whose budget or plot its candidate overdrew, and that
+  no club has caught out. The search for who smells a rat finds the first day and the first club.
 
 ## What's only tested
 
-- How many nights gossip takes, what each kiss, pledge and contradiction is worth, and so the
-  forecast. Random whole elections are compared with a separate model of the rules.
-- That the ending prints that list as of polling day, in order, with the right club and delay. The
-  model words the whole ending of those elections too.
-- That the printed reasons add up to each club's printed vote, and all the other text.
-- That an invented town is connected and can't tie, and that every campaign reaches polling day with
-  no panic.
-- That the computer plays well and exposes you at meetings, in a few fixed towns.
+- The step from those answers to the screen: that the printed reasons add up to each club's printed
+  vote, that the ending prints its list in order with the right club and delay, the map, the pages
+  and all the other text. The votes and the endings of random whole elections are also compared with
+  a separate model of the rules.
+- That a typed line is read as the right move, that the move is then made, and the exit codes.
+- That an invented town is connected and can't tie, that nobody can stay honest in it, and that
+  every campaign reaches polling day with no panic.
+- That Crake plays well. On the last day of random games, no meeting would have won him a better
+  count against the player's best reply. In 60 towns, his meetings expose a careless player on the
+  spot in at least 45, or 54 with `--easy`. In a few fixed towns he beats that player, and mostly
+  gets a contradiction past polling day.

@@ -1,7 +1,6 @@
 // The pledges that have been made, and which clubs have heard of them.
 //
 // Only `announce`, `hold_meeting` and `pass_night` can change who has heard what.
-import arrays
 import ./causes { Cause, Plot, can_deliver, money_needed }
 import ./town { Club, Link, Town, club_count, gossip_nights, share_a_member }
 
@@ -195,10 +194,12 @@ spec fn overnight(pledge: Pledge, town: Town, morning: Size) -> Pledge {
     result.heard_on(club) == heard_by_morning(pledge, town, club, morning)
   }
 
-  Pledge {
-    ..pledge,
-    days_heard: arrays.map(Club.all, club => heard_by_morning(pledge, town, club, morning)),
+  var next = pledge
+  for club in Club.all {
+    next.days_heard[Int(club)] = heard_by_morning(pledge, town, club, morning)
   }
+
+  next
 }
 
 // What the club has heard this candidate promise.

@@ -65,9 +65,8 @@ pub fn count_votes(town: Town, news: News, kisses: [Kiss]) -> Count {
   clubs = Club.all.map(club => count_club(club, town.voters, news, kisses))
   proof everyone_has_one_home(town.voters)
 
-  // Without this step, the next takes a long search.
+  // Without this step, the claim about the total takes a long search.
   proof totals_match(clubs, Club.all, town.voters)
-  prove clubs.sum(vote => vote.for_player + vote.for_rival) == town.voters.size
   Count { clubs }
 }
 

@@ -1,4 +1,5 @@
 import ./causes { Project, conflicts_among }
+import ./commands
 import ./count { count_votes }
 import ./samples { after_the_babies, play_out }
 import ./setup
@@ -60,6 +61,59 @@ test "either style beats a careless player, and exposes them at a meeting" {
   })
 
   expect exposures > 0 and campaign.forecast().majority_of(:rival) > 0
+}
+
+// Crake's next turn in a real game, after the player has typed the moves that the commas separate.
+fn turn_after(seed: u64, style: Style, typed: Str) -> Campaign {
+  var campaign = Campaign(setup.invent(seed))
+  for line in typed.split(',') {
+    command = commands.parse(line)
+    some(:play(move)) = command else panic("each line is a move")
+    campaign.play(choose_move(campaign, :rival, style))
+    campaign.play(move)
+    campaign.sleep()
+  }
+
+  campaign
+}
+
+// Whether this is a meeting after which the count would hold more pledges against Crake, and no
+// more against the player.
+fn hurts_only_crake(campaign: Campaign, move: Move) -> Bool {
+  more_held_against = Candidate.all.filter(candidate => {
+    pledges_held_against(after(campaign, move), candidate)
+      > pledges_held_against(campaign, candidate)
+  })
+
+  move is :meet(_, _) and more_held_against == [:rival]
+}
+
+fn pledges_held_against(campaign: Campaign, candidate: Candidate) -> Int {
+  campaign.forecast().clubs.sum(vote => {
+    vote.opinion_of(candidate).contradictions.sum(conflict => conflict.causes.size)
+  })
+}
+
+// In each of these games, he has such a meeting that he rates as highly as any other move.
+test "he doesn't call a meeting that exposes only himself" {
+  (seed, style, typed) = each(
+    (
+      818,
+      Style.wily,
+      "kiss e, kiss c, kiss h, meet b d, meet d h, promise lights, promise clock, promise orchard",
+    ),
+    (
+      549,
+      Style.hasty,
+      """
+        kiss g, kiss e, kiss h, promise museum, promise pitch, promise ballroom, meet a d, meet c h,
+        promise organ, promise band
+        """,
+    ),
+  )
+  campaign = turn_after(u64(seed), style, typed)
+  expect campaign.legal_moves().any(move => hurts_only_crake(campaign, move))
+  expect not hurts_only_crake(campaign, choose_move(campaign, :rival, style))
 }
 
 // Crake's last turn, after random moves in which he has kept his meetings.

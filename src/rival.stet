@@ -1,7 +1,7 @@
 // The computer's candidate. It sees what the player can see, and only proposes moves.
 import ./campaign { Campaign, Move, is_played, last_day, polling_day }
 import ./causes { Cause, Project, conflicts_among, is_in_conflict }
-import ./news { Candidate }
+import ./news { Candidate, News }
 import ./opinion { Opinion }
 import ./town { Club }
 
@@ -22,6 +22,9 @@ pub fn choose_move(campaign: Campaign, candidate: Candidate, style: Style) -> Mo
       if move is :promise(_) { is_found_out(campaign, candidate, move) }
     }
   }
+
+  // It never calls a meeting that exposes itself and not its opponent.
+  claim not is_own_goal(campaign, candidate, result)
 
   // It passes up no meeting, kiss or safe pledge that's worth more than the move that it makes.
   claim every move in campaign.legal_moves() {
@@ -89,6 +92,25 @@ spec fn clashes(heard: [Cause], project: Project) -> Bool {
 spec fn is_caught_by_the_polls(campaign: Campaign, candidate: Candidate, project: Project) -> Bool {
   at_the_polls = campaign.news.on_morning(campaign.setup.town, polling_day)
   any club: Club { clashes(at_the_polls.heard_by(club, candidate), project) }
+}
+
+spec fn is_own_goal(campaign: Campaign, candidate: Candidate, move: Move) -> Bool {
+  town = campaign.setup.town
+  without = campaign.news.on_morning(town, polling_day)
+  with_move = after(campaign, move).news.on_morning(town, polling_day)
+  move is :meet(_, _)
+    and is_newly_caught(without, with_move, candidate)
+    and not is_newly_caught(without, with_move, candidate.opponent())
+}
+
+// Whether a club has caught out a pledge of this candidate's in the second news but not the first.
+spec fn is_newly_caught(first: News, second: News, candidate: Candidate) -> Bool {
+  any club: Club {
+    any cause in second.heard_by(club, candidate) {
+      is_in_conflict(cause, second.heard_by(club, candidate))
+        and not is_in_conflict(cause, first.heard_by(club, candidate))
+    }
+  }
 }
 
 fn hasty_worth(campaign: Campaign, candidate: Candidate, move: Move) -> Int {

@@ -11,6 +11,8 @@ None.
 4. Every voter is counted once, and the reasons given for a club's vote add up to it.
 5. Each baby is kissed once, and nobody promises anything until the babies have run out.
 6. The computer plays by my rules, and prefers any pledge that gossip won't expose by polling day.
+   It never calls a meeting that exposes it and not me. A meeting exposes a candidate if, by polling
+   day, some club will have caught out a pledge of theirs that it otherwise wouldn't have.
 7. The ending names every pledge that got away, and never says that one got away if a club caught it
    in time. A pledge got away if all its candidate's pledges together overdraw its resource, and no
    club has caught it out (`!` in the news table) by polling day.

@@ -54,9 +54,11 @@ Each of these holds for any town and any moves, provided that the game doesn't p
   gossip moves, and no night changes it. The declaration is written from the count of the news as it
   really stands on polling day, and names the candidate with more votes.
 - **Crake.** He only picks legal moves. He only makes a pledge that gossip will expose by polling
-  day if that's true of every pledge that's open to him. He weighs every meeting, and never passes
-  one up for a move that he rates lower. With `--easy`, that rating is his majority in the forecast,
-  less 15 for a meeting before the last day. His rating without `--easy` is only tested.
+  day if that's true of every pledge that's open to him. He never calls a meeting that exposes him
+  and not you, counting what gossip alone wouldn't have exposed by polling day. He weighs every
+  other meeting, and never passes one up for a move that he rates lower. With `--easy`, that rating
+  is his majority in the forecast, less 15 for a meeting before the last day. His rating without
+  `--easy` is only tested.
 - **The ending.** It's given the news of polling day. The list that it's written from has every
   pledge that got away, and no other: each one whose budget or plot its candidate overdrew, and that
   no club has caught out. The search for who smells a rat finds the first day and the first club.
@@ -70,7 +72,7 @@ Each of these holds for any town and any moves, provided that the game doesn't p
 - That a typed line is read as the right move, that the move is then made, and the exit codes.
 - That an invented town is connected and can't tie, that nobody can stay honest in it, and that
   every campaign reaches polling day with no panic.
-- That Crake plays well. On the last day of random games, no meeting would have won him a better
-  count against the player's best reply. In 60 towns, his meetings expose a careless player on the
-  spot in at least 45, or 54 with `--easy`. In a few fixed towns he beats that player, and mostly
-  gets a contradiction past polling day.
+- That Crake plays well. On the last day of random games, no meeting that he's willing to call would
+  have won him a better count against the player's best reply. In 60 towns, his meetings expose a
+  careless player on the spot in at least 45, or 54 with `--easy`. In a few fixed towns he beats
+  that player, and mostly gets a contradiction past polling day.

@@ -2,7 +2,7 @@
 import ./campaign { Campaign, Move, is_played, last_day, polling_day }
 import ./causes { Cause, Project, conflicts_among, is_in_conflict }
 import ./news { Candidate, News }
-import ./opinion { Opinion }
+import ./opinion { Opinion, has_caught }
 import ./town { Club }
 
 // A hasty rival only forecasts the count after each move. A wily one imagines the rest of the
@@ -26,9 +26,9 @@ pub fn choose_move(campaign: Campaign, candidate: Candidate, style: Style) -> Mo
   // It never calls a meeting that exposes itself and not its opponent.
   claim not is_own_goal(campaign, candidate, result)
 
-  // It passes up no meeting, kiss or safe pledge that's worth more than the move that it makes.
+  // It passes up no other meeting, kiss or safe pledge that's worth more than the move it makes.
   claim every move in campaign.legal_moves() {
-    if move is not :promise(_) or not is_found_out(campaign, candidate, move) {
+    if not is_own_goal(campaign, candidate, move) and not is_found_out(campaign, candidate, move) {
       worth(campaign, candidate, style, move) <= worth(campaign, candidate, style, result)
     }
   }
@@ -47,8 +47,27 @@ fn worth(campaign: Campaign, candidate: Candidate, style: Style, move: Move) -> 
 }
 
 fn discreet_moves(campaign: Campaign, candidate: Candidate) -> List<Move> {
-  moves = campaign.legal_moves()
+  claim every move in result { not is_own_goal(campaign, candidate, move) }
+  claim every move in campaign.legal_moves() {
+    if not is_own_goal(campaign, candidate, move) and not is_found_out(campaign, candidate, move) {
+      result.has(move)
+    }
+  }
+
+  claim every safe in campaign.legal_moves() {
+    if safe is :promise(_) and not is_found_out(campaign, candidate, safe) {
+      every move in result { not is_found_out(campaign, candidate, move) }
+    }
+  }
+
+  moves = campaign.legal_moves().filter(move => not backfires(campaign, candidate, move))
   discreet = moves.filter(move => not is_found_out(campaign, candidate, move))
+  prove every move in moves { not is_own_goal(campaign, candidate, move) }
+  prove every move in discreet { not is_own_goal(campaign, candidate, move) }
+  prove every move in campaign.legal_moves() {
+    if not is_own_goal(campaign, candidate, move) { moves.has(move) }
+  }
+
   if discreet.any(move => move is :promise(_)) { discreet } else { moves }
 }
 
@@ -94,12 +113,45 @@ spec fn is_caught_by_the_polls(campaign: Campaign, candidate: Candidate, project
   any club: Club { clashes(at_the_polls.heard_by(club, candidate), project) }
 }
 
+// Whether this is a meeting that exposes the candidate by polling day, and not their opponent. Only
+// what gossip wouldn't have exposed anyway counts.
+fn backfires(campaign: Campaign, candidate: Candidate, move: Move) -> Bool {
+  claim result == is_own_goal(campaign, candidate, move)
+
+  if move is not :meet(_, _) { return false }
+  without = campaign.news_at_the_polls()
+  with_move = after(campaign, move).news_at_the_polls()
+  exposes(without, with_move, candidate) and not exposes(without, with_move, candidate.opponent())
+}
+
+fn exposes(without: News, with_move: News, candidate: Candidate) -> Bool {
+  claim result == is_newly_caught(without, with_move, candidate)
+
+  Club.all.any(club => catches_more(without, with_move, club, candidate))
+}
+
+fn catches_more(without: News, with_move: News, club: Club, candidate: Candidate) -> Bool {
+  spec heard = with_move.heard_by(club, candidate)
+  claim result == any cause in heard {
+    is_in_conflict(cause, heard) and not is_in_conflict(cause, without.heard_by(club, candidate))
+  }
+
+  with_move.heard_by(club, candidate).any(cause => {
+    has_caught(with_move, club, candidate, cause)
+      and not has_caught(without, club, candidate, cause)
+  })
+}
+
 spec fn is_own_goal(campaign: Campaign, candidate: Candidate, move: Move) -> Bool {
+  opaque
+
+  claim if result { move is :meet(_, _) }
+
+  if move is not :meet(_, _) { return false }
   town = campaign.setup.town
   without = campaign.news.on_morning(town, polling_day)
   with_move = after(campaign, move).news.on_morning(town, polling_day)
-  move is :meet(_, _)
-    and is_newly_caught(without, with_move, candidate)
+  is_newly_caught(without, with_move, candidate)
     and not is_newly_caught(without, with_move, candidate.opponent())
 }
 

@@ -142,7 +142,7 @@ fn worst_result(campaign: Campaign, move: Move) -> Int {
   majorities.min() else panic("the player has a move")
 }
 
-test "on the last day, no meeting would have served a wily rival better" (
+test "on the last day, a wily rival passes up no better meeting, unless it exposes only him" (
   seed: u64,
   choices: [u8; 14],
 ) {
@@ -151,7 +151,7 @@ test "on the last day, no meeting would have served a wily rival better" (
   expect campaign.day() == last_day and campaign.meetings_left(:rival) == 2
   achieved = worst_result(campaign, choose_move(campaign, :rival, :wily))
   for meeting in campaign.legal_moves().filter(move => move is :meet(_, _)) {
-    expect worst_result(campaign, meeting) <= achieved
+    expect worst_result(campaign, meeting) <= achieved or hurts_only_crake(campaign, meeting)
   }
 }
 

@@ -55,10 +55,9 @@ Each of these holds for any town and any moves, provided that the game doesn't p
   really stands on polling day, and names the candidate with more votes.
 - **Crake.** He only picks legal moves. He only makes a pledge that gossip will expose by polling
   day if that's true of every pledge that's open to him. He never calls a meeting that exposes him
-  and not you, counting what gossip alone wouldn't have exposed by polling day. He weighs every
-  other meeting, and never passes one up for a move that he rates lower. With `--easy`, that rating
-  is his majority in the forecast, less 15 for a meeting before the last day. His rating without
-  `--easy` is only tested.
+  and not you, counting what gossip alone wouldn't have exposed by polling day. Of the moves that
+  this leaves, he picks one that he rates highest. With `--easy`, that rating is his majority in the
+  forecast, less 15 for a meeting before the last day. His rating without `--easy` is only tested.
 - **The ending.** It's given the news of polling day. The list that it's written from has every
   pledge that got away, and no other: each one whose budget or plot its candidate overdrew, and that
   no club has caught out. The search for who smells a rat finds the first day and the first club.

@@ -33,6 +33,15 @@ pub fn choose_move(campaign: Campaign, candidate: Candidate, style: Style) -> Mo
     }
   }
 
+  // With no safe pledge left, it passes up no pledge that's worth more either.
+  claim if not has_safe_pledge(campaign, candidate) {
+    every move in campaign.legal_moves() {
+      if move is :promise(_) {
+        worth(campaign, candidate, style, move) <= worth(campaign, candidate, style, result)
+      }
+    }
+  }
+
   best = discreet_moves(campaign, candidate).max_by(move => worth(campaign, candidate, style, move))
   best else panic("there's a cause for every turn")
 }
@@ -54,9 +63,11 @@ fn discreet_moves(campaign: Campaign, candidate: Candidate) -> List<Move> {
     }
   }
 
-  claim every safe in campaign.legal_moves() {
-    if safe is :promise(_) and not is_found_out(campaign, candidate, safe) {
-      every move in result { not is_found_out(campaign, candidate, move) }
+  claim if has_safe_pledge(campaign, candidate) {
+    every move in result { not is_found_out(campaign, candidate, move) }
+  } else {
+    every move in campaign.legal_moves() {
+      if move is :promise(_) { result.has(move) }
     }
   }
 
@@ -68,7 +79,22 @@ fn discreet_moves(campaign: Campaign, candidate: Candidate) -> List<Move> {
     if not is_own_goal(campaign, candidate, move) { moves.has(move) }
   }
 
+  prove every move in campaign.legal_moves() {
+    if move is :promise(_) { moves.has(move) }
+  }
+
+  prove every move in discreet {
+    campaign.legal_moves().has(move) and not is_found_out(campaign, candidate, move)
+  }
+
+  prove discreet.any(move => move is :promise(_)) == has_safe_pledge(campaign, candidate)
   if discreet.any(move => move is :promise(_)) { discreet } else { moves }
+}
+
+spec fn has_safe_pledge(campaign: Campaign, candidate: Candidate) -> Bool {
+  any move in campaign.legal_moves() {
+    move is :promise(_) and not is_found_out(campaign, candidate, move)
+  }
 }
 
 // Whether this is a pledge that some club will have caught in a contradiction by polling day.

@@ -1,7 +1,19 @@
 # Notes
 
 ## Open questions
-None.
+SPEC.md has the computer time its contradictions to surface after polling day, and arrange meetings
+that expose the player's. Rule 6 is how far that's taken. Beyond it, Crake goes for votes. The
+figures are from 400 games against random moves.
+
+- **May Crake call a meeting that doesn't expose me?** Today he may, to spread news or just to wait
+  a day. Without `--easy`, 44% of his meetings expose nothing new of mine, and at 16% the clubs have
+  only the weather to talk about. In town 0 he can call one before anybody has promised anything.
+  The alternative is to allow him only meetings that expose me, though I could still call any.
+- **Must he wait, if he can, rather than make a pledge that will be exposed?** Today he needn't. Of
+  his pledges, 8% (25% with `--easy`) are ones that gossip will expose in time, made with a meeting
+  still in hand. The alternative is to have him spend his meetings first.
+- **May he expose himself in order to expose me?** Today he may, and he does at 11% of his meetings (33%
+  with `--easy`). The alternative is to forbid any meeting that exposes him.
 
 ## Rules that must always hold
 1. A club never punishes me for a contradiction until it has heard every pledge in it.

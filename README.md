@@ -68,7 +68,10 @@ Each of these holds for any town and any moves, provided that the game doesn't p
   vote, that the ending prints its list in order with the right club and delay, the map, the pages
   and all the other text. The votes and the endings of random whole elections are also compared with
   a separate model of the rules.
-- That a typed line is read as the right move, that the move is then made, and the exit codes.
+- That a typed line is read as the right move, that the game then makes that move and the one that
+  Crake picks, and the exit codes.
+- The sizes of the budget, the allowance of meetings and the campaign. The proofs take those three
+  numbers from the code, so they wouldn't notice a wrong one.
 - That an invented town is connected and can't tie, that nobody can stay honest in it, and that
   every campaign reaches polling day with no panic.
 - That Crake plays well. On the last day of random games, no meeting that he's willing to call would

@@ -12,8 +12,8 @@ figures are from 400 games against random moves.
 - **Must he wait, if he can, rather than make a pledge that will be exposed?** Today he needn't. Of
   his pledges, 8% (25% with `--easy`) are ones that gossip will expose in time, made with a meeting
   still in hand. The alternative is to have him spend his meetings first.
-- **May he expose himself in order to expose me?** Today he may, and he does at 11% of his meetings (33%
-  with `--easy`). The alternative is to forbid any meeting that exposes him.
+- **May he expose himself in order to expose me?** Today he may, and he does at 11% of his meetings
+  (33% with `--easy`). The alternative is to forbid any meeting that exposes him.
 
 ## Rules that must always hold
 1. A club never punishes me for a contradiction until it has heard every pledge in it.

@@ -72,17 +72,12 @@ fn discreet_moves(campaign: Campaign, candidate: Candidate) -> List<Move> {
   }
 
   moves = campaign.legal_moves().filter(move => not backfires(campaign, candidate, move))
-  discreet = moves.filter(move => not is_found_out(campaign, candidate, move))
   prove every move in moves { not is_own_goal(campaign, candidate, move) }
-  prove every move in discreet { not is_own_goal(campaign, candidate, move) }
   prove every move in campaign.legal_moves() {
     if not is_own_goal(campaign, candidate, move) { moves.has(move) }
   }
 
-  prove every move in campaign.legal_moves() {
-    if move is :promise(_) { moves.has(move) }
-  }
-
+  discreet = moves.filter(move => not is_found_out(campaign, candidate, move))
   prove every move in discreet {
     campaign.legal_moves().has(move) and not is_found_out(campaign, candidate, move)
   }

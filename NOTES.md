@@ -1,38 +1,30 @@
 # Notes
 
 ## Open questions
-SPEC.md has the computer time its contradictions to surface after polling day, and arrange meetings
-that expose the player's. Rule 6 is how far that's taken. Beyond it, Crake goes for votes. The
-figures are from 400 games against random moves.
-
-- **May Crake call a meeting that doesn't expose me?** Today he may, to spread news or just to wait
-  a day. Without `--easy`, 44% of his meetings expose nothing new of mine, and at 16% the clubs have
-  only the weather to talk about. In town 0 he can call one before anybody has promised anything.
-  The alternative is to allow him only meetings that expose me, though I could still call any.
-- **Must he wait, if he can, rather than make a pledge that will be exposed?** Today he needn't. Of
-  his pledges, 8% (25% with `--easy`) are ones that gossip will expose in time, made with a meeting
-  still in hand. The alternative is to have him spend his meetings first.
-- **May he expose himself in order to expose me?** Today he may, and he does at 11% of his meetings
-  (33% with `--easy`). The alternative is to forbid any meeting that exposes him.
+None.
 
 ## Rules that must always hold
 1. A club never punishes me for a contradiction until it has heard every pledge in it.
 2. My pledges conflict exactly when they need more money than the budget, or one plot twice.
-3. A club only hears of a pledge from the candidate, from a member it shares with a club that has
-   heard, or at a meeting with such a club.
+3. A club only hears of a pledge or a U-turn from the candidate, from a member it shares with a club
+   that has heard, or at a meeting with such a club.
 4. Every voter is counted once, and the reasons given for a club's vote add up to it.
 5. Each baby is kissed once, and nobody promises anything until the babies have run out.
-6. The computer plays by my rules, and prefers any pledge that gossip won't expose by polling day.
-   It never calls a meeting that exposes it and not me. A meeting exposes a candidate if, by polling
-   day, some club will have caught out a pledge of theirs that it otherwise wouldn't have.
-7. The ending names every pledge that got away, and never says that one got away if a club caught it
-   in time. A pledge got away if all its candidate's pledges together overdraw its resource, and no
-   club has caught it out (`!` in the news table) by polling day.
+6. The computer plays by my rules, and prefers any pledge that gossip won't leave caught out on
+   polling day. It never calls a meeting that exposes it and not me. A meeting exposes a candidate
+   if, on polling day, some club will have a pledge of theirs caught out that it otherwise wouldn't.
+7. The ending names every pledge that got away, and never says that one got away if a club still has
+   it caught out (`!` in the news table) on polling day. A pledge got away if all its candidate's
+   pledges together overdraw its resource, and no club has it caught out on that day. A retracted
+   pledge is no longer one of its candidate's: it isn't listed or added up, and can't get away.
+8. A club acts on a U-turn only once it has heard of it, and never hears of it before the pledge.
 
 ## Other rules
 - Crake moves first each day, and the player has the last word. Both see everything.
+- Crake may call a meeting that doesn't expose me, needn't spend one to wait rather than make a
+  pledge that will be exposed, and may expose himself in order to expose me.
 - Nobody may pass. Meetings are limited, and the campaign outlasts what the budget and the land can
-  cover, so no candidate can stay honest to the end.
+  cover, so no candidate can stay honest to the end, even with a U-turn.
 - Once the money pledges that a club has heard from a candidate add up to more than the budget, it
   believes none of them. It doesn't wait for one that it hasn't heard of, or hold that one against
   anybody.
@@ -47,12 +39,35 @@ figures are from 400 games against random moves.
 - A club takes its penalty once for the budget and once for each plot, however many pledges clash.
 - A town has an odd number of voters and nobody abstains, so there's never a tie.
 - The ending has an entry for each candidate and resource with a pledge that got away: the player's
-  before Crake's, each in the order budget, Mill Field, Goose Green. With no entry, it says that
-  every contradiction came out before the vote.
+  before Crake's, each in the order budget, Mill Field, Goose Green.
+- A U-turn that hasn't reached the club that wanted the cause by polling day is an entry too, after
+  its candidate's others, with how late that club hears. Only with no entry of either kind does the
+  ending say that every contradiction came out before the vote.
 - An entry lists all the pledges of its resource. If only some got away, it adds "and got away with"
   and those, in the order they were made.
 - An entry's club and delay are those of the first club to catch out any of its pledges that got
-  away, as gossip goes on. A tie goes to the first club in the alphabet.
+  away, as gossip goes on, even if it takes a retracted pledge to do so. A tie goes to the first
+  club in the alphabet.
 - A mistyped or refused move costs no turn.
 - `quit`, or the end of the input, ends the game with no count and exit code 0. A bad option or
   unreadable input exits with 2.
+
+### U-turns
+- `retract CAUSE CLUB` takes the day's move and one of the two meetings, once a game. The pledge must
+  be the candidate's own, and the club must have heard it. The cause stays closed to both.
+- At first only that club knows. The U-turn then travels just as a pledge does.
+- A club that has heard it gives no points for that pledge, and leaves it out when it checks the
+  budget and the plots. If the rest fit, it forgives: it believes them and lifts that penalty. A club
+  that hasn't heard may still believe the pledge, or catch it out.
+- The club that wanted the cause takes off 2 points once it hears, with the reason "went back on".
+  The second club has that reason with 0, or "word never got here" if it hasn't heard the pledge.
+- Mornings, moves and `try` say who hears of a U-turn and who forgives. They never report a pledge or
+  a contradiction as news to a club that knew it, so one that has only shrunk isn't reported.
+- `try` compares polling day with the move and without. So it says that a club forgives whenever the
+  move spares me its penalty, even if the club has yet to catch me out.
+- A meeting's talk and the news table put a U-turn straight after its pledge. Its row never has a
+  `!`, and the pledge's has `-` for each club that has heard it. The key explains those once
+  somebody has made one.
+- The money shown as pledged leaves out a retracted pledge, whoever has heard.
+- The prompt offers the move just when I can make it.
+- Crake weighs it with his other moves, and answers within a second. With `--easy` he never makes it.

@@ -1,7 +1,7 @@
 // Whose turn it is, and what they may do. Both candidates move through `Campaign.play`.
 import ./causes { Project }
 import ./count { Count, count_votes }
-import ./news { Candidate, News, gossip_goes_on, is_on_time }
+import ./news { Candidate, News, gossip_goes_on, is_on_time, is_shared }
 import ./opinion { Kiss }
 import ./setup { Setup }
 import ./town { Club }
@@ -61,7 +61,7 @@ pub type Campaign {
   }
 
   // Whatever the moves, gossip is never held up.
-  claim every pledge in @news.pledges { is_on_time(pledge, @setup.town, @news.today) }
+  claim every pledge in @news.pledges { is_on_time(pledge.word, @setup.town, @news.today) }
 
 spec fn has_moved_today(stage: Stage, candidate: Candidate) -> Bool {
   stage == :night or (stage == :turn(:player) and candidate == :rival)
@@ -192,14 +192,9 @@ spec fn is_announced(before: News, after: News, candidate: Candidate, project: P
 spec fn have_met(before: News, after: News, first: Club, second: Club) -> Bool {
   after.pledges.size == before.pledges.size and every at, was in before.pledges {
     now = after.pledges[at]
-    is_raised = was.is_known_to(first) or was.is_known_to(second)
-    now.candidate == was.candidate and now.cause == was.cause and every club: Club {
-      if is_raised and (club == first or club == second) and not was.is_known_to(club) {
-        now.heard_on(club) == before.today
-      } else {
-        now.heard_on(club) == was.heard_on(club)
-      }
-    }
+    now.candidate == was.candidate
+      and now.cause == was.cause
+      and is_shared(was.word, now.word, first, second, before.today)
   }
 }
 

@@ -10,27 +10,45 @@ pub fn Candidate.opponent(self) -> Candidate {
   if self == :player { :rival } else { :player }
 }
 
-pub type Pledge {
-  pub readonly candidate: Candidate,
-  pub readonly cause: Cause,
-  days_heard: [Size?; club_count] = [none; club_count],
-}
+// How far one piece of news has spread.
+pub type Rumor { days_heard: [Size?; club_count] = [none; club_count] }
 
-// The day on which the club first heard of this pledge.
-pub fn Pledge.heard_on(self, club: Club) -> Size? { @days_heard[Int(club)] }
+// The day on which the club first heard it.
+pub fn Rumor.heard_on(self, club: Club) -> Size? { @days_heard[Int(club)] }
 
-pub fn Pledge.is_known_to(self, club: Club) -> Bool { @heard_on(club) is not none }
+pub fn Rumor.is_known_to(self, club: Club) -> Bool { @heard_on(club) is not none }
 
-fn Pledge.tell(edit self, club: Club, today: Size) {
+fn Rumor.tell(edit self, club: Club, today: Size) {
   if not @is_known_to(club) { @days_heard[Int(club)] = today }
 }
 
-fn Pledge.has_crossed(self, link: Link, today: Size) -> Bool {
+fn Rumor.share(edit self, first: Club, second: Club, today: Size) {
+  claim is_shared(old self, self, first, second, today)
+
+  if @is_known_to(first) or @is_known_to(second) {
+    @tell(first, today)
+    @tell(second, today)
+  }
+}
+
+// If just one of the two clubs knew, the other has heard today. Nothing else has changed.
+pub spec fn is_shared(before: Rumor, after: Rumor, first: Club, second: Club, today: Int) -> Bool {
+  is_raised = before.is_known_to(first) or before.is_known_to(second)
+  every club: Club {
+    if is_raised and (club == first or club == second) and not before.is_known_to(club) {
+      after.heard_on(club) == today
+    } else {
+      after.heard_on(club) == before.heard_on(club)
+    }
+  }
+}
+
+fn Rumor.has_crossed(self, link: Link, today: Size) -> Bool {
   @heard_on(link.from) is some(day) and link.nights <= today - day
 }
 
-fn Pledge.after_gossip(self, town: Town, today: Size) -> Pledge {
-  claim is_passed_on(self, result)
+fn Rumor.after_gossip(self, town: Town, today: Size) -> Rumor {
+  claim is_remembered(self, result)
   claim every club: Club {
     if result.is_known_to(club) { could_hear_gossip(self, town, club) }
   }
@@ -41,7 +59,7 @@ fn Pledge.after_gossip(self, town: Town, today: Size) -> Pledge {
 
   var next = self
   for at, link in town.links {
-    invariant is_passed_on(self, next) and is_dated(self, next, today)
+    invariant is_remembered(self, next) and is_dated(self, next, today)
     invariant every club: Club {
       next.is_known_to(club)
         == (@is_known_to(club)
@@ -54,36 +72,35 @@ fn Pledge.after_gossip(self, town: Town, today: Size) -> Pledge {
   next
 }
 
-// It's still the same pledge, and no club has forgotten it.
-spec fn is_passed_on(before: Pledge, after: Pledge) -> Bool {
-  after.candidate == before.candidate and after.cause == before.cause and every club: Club {
+spec fn is_remembered(before: Rumor, after: Rumor) -> Bool {
+  every club: Club {
     if before.is_known_to(club) { after.heard_on(club) == before.heard_on(club) }
   }
 }
 
-spec fn could_hear_gossip(pledge: Pledge, town: Town, club: Club) -> Bool {
-  pledge.is_known_to(club) or any source: Club {
-    pledge.is_known_to(source) and share_a_member(town.voters, source, club)
+spec fn could_hear_gossip(rumor: Rumor, town: Town, club: Club) -> Bool {
+  rumor.is_known_to(club) or any source: Club {
+    rumor.is_known_to(source) and share_a_member(town.voters, source, club)
   }
 }
 
 // Whether a club that shares a member with this one has known for long enough to have told it.
-spec fn is_gossip_due(pledge: Pledge, town: Town, club: Club, morning: Int) -> Bool {
+spec fn is_gossip_due(rumor: Rumor, town: Town, club: Club, morning: Int) -> Bool {
   any source: Club {
-    pledge.heard_on(source) is some(day)
+    rumor.heard_on(source) is some(day)
       and gossip_nights(town.voters, source, club) is some(nights)
       and day + nights <= morning
   }
 }
 
-// The day on which the club first heard, as of this morning, given the pledge as of last night.
-spec fn heard_by_morning(pledge: Pledge, town: Town, club: Club, morning: Size) -> Size? {
-  if pledge.is_known_to(club) { return pledge.heard_on(club) }
-  if is_gossip_due(pledge, town, club, morning) { morning } else { none }
+// The day on which the club first heard, as of this morning, given the rumor as of last night.
+spec fn heard_by_morning(rumor: Rumor, town: Town, club: Club, morning: Size) -> Size? {
+  if rumor.is_known_to(club) { return rumor.heard_on(club) }
+  if is_gossip_due(rumor, town, club, morning) { morning } else { none }
 }
 
 // Each club that has only just heard has today's date, from which its own gossip is timed.
-spec fn is_dated(before: Pledge, after: Pledge, today: Int) -> Bool {
+spec fn is_dated(before: Rumor, after: Rumor, today: Int) -> Bool {
   every club: Club {
     if after.is_known_to(club) and not before.is_known_to(club) { after.heard_on(club) == today }
   }
@@ -91,16 +108,33 @@ spec fn is_dated(before: Pledge, after: Pledge, today: Int) -> Bool {
 
 // No club is said to have heard in the future, and none has had to wait for a neighbor's gossip
 // longer than it takes to cross.
-pub spec fn is_on_time(pledge: Pledge, town: Town, today: Int) -> Bool {
+pub spec fn is_on_time(rumor: Rumor, town: Town, today: Int) -> Bool {
   every source: Club {
-    if pledge.heard_on(source) is some(day) {
+    if rumor.heard_on(source) is some(day) {
       day <= today and every club: Club {
         if gossip_nights(town.voters, source, club) is some(nights) and day + nights <= today {
-          pledge.heard_on(club) is some(heard) and heard <= day + nights
+          rumor.heard_on(club) is some(heard) and heard <= day + nights
         }
       }
     }
   }
+}
+
+pub type Pledge {
+  pub readonly candidate: Candidate,
+  pub readonly cause: Cause,
+  pub readonly word: Rumor = Rumor {},  // Who has heard that it was made.
+}
+
+pub fn Pledge.heard_on(self, club: Club) -> Size? { @word.heard_on(club) }
+
+pub fn Pledge.is_known_to(self, club: Club) -> Bool { @word.is_known_to(club) }
+
+// It's still the same pledge, and no club has forgotten it.
+spec fn is_passed_on(before: Pledge, after: Pledge) -> Bool {
+  after.candidate == before.candidate
+    and after.cause == before.cause
+    and is_remembered(before.word, after.word)
 }
 
 pub type News { pub readonly today: Size = 1, pub readonly pledges: List<Pledge> = [] }
@@ -119,7 +153,7 @@ pub fn News.announce(edit self, candidate: Candidate, cause: Cause) {
   claim @pledges.last() is some(made) and made.heard_on(cause.project.club) == @today
 
   var pledge = Pledge { candidate, cause }
-  pledge.tell(cause.project.club, @today)
+  pledge.word.tell(cause.project.club, @today)
   @pledges.push(pledge)
 }
 
@@ -127,26 +161,14 @@ pub fn News.announce(edit self, candidate: Candidate, cause: Cause) {
 pub fn News.hold_meeting(edit self, first: Club, second: Club) {
   claim @pledges.size == old @pledges.size
   claim every at, before in old @pledges {
-    is_passed_on(before, @pledges[at]) and every club: Club {
-      @pledges[at].is_known_to(club)
-        == if club == first or club == second {
-          before.is_known_to(first) or before.is_known_to(second)
-        } else {
-          before.is_known_to(club)
-        }
-    }
+    is_passed_on(before, @pledges[at])
+      and is_shared(before.word, @pledges[at].word, first, second, @today)
   }
 
   claim @today == old @today
-  claim every at, before in old @pledges { is_dated(before, @pledges[at], @today) }
 
   today = @today
-  for edit pledge in @pledges {
-    if pledge.is_known_to(first) or pledge.is_known_to(second) {
-      pledge.tell(first, today)
-      pledge.tell(second, today)
-    }
-  }
+  for edit pledge in @pledges { pledge.word.share(first, second, today) }
 }
 
 // Moves on to the next morning, when some gossip arrives.
@@ -154,7 +176,7 @@ pub fn News.pass_night(edit self, town: Town) {
   claim @pledges.size == old @pledges.size
   claim every at, before in old @pledges {
     is_passed_on(before, @pledges[at]) and every club: Club {
-      if @pledges[at].is_known_to(club) { could_hear_gossip(before, town, club) }
+      if @pledges[at].is_known_to(club) { could_hear_gossip(before.word, town, club) }
     }
   }
 
@@ -162,7 +184,7 @@ pub fn News.pass_night(edit self, town: Town) {
   claim @today == old @today + 1
   claim every at, before in old @pledges {
     every club: Club {
-      @pledges[at].heard_on(club) == heard_by_morning(before, town, club, @today)
+      @pledges[at].heard_on(club) == heard_by_morning(before.word, town, club, @today)
     }
   }
 
@@ -170,7 +192,7 @@ pub fn News.pass_night(edit self, town: Town) {
 
   @today += 1
   today = @today
-  for edit pledge in @pledges { pledge = pledge.after_gossip(town, today) }
+  for edit pledge in @pledges { pledge.word = pledge.word.after_gossip(town, today) }
 }
 
 // The news on a later morning, if only gossip moves until then.
@@ -184,19 +206,21 @@ pub spec fn News.on_morning(self, town: Town, morning: Size) -> News {
   last_night = @on_morning(town, morning - 1)
   News {
     today: morning,
-    pledges: last_night.pledges.map(pledge => overnight(pledge, town, morning)),
+    pledges: last_night.pledges.map(pledge => Pledge {
+      ..pledge,
+      word: overnight(pledge.word, town, morning),
+    }),
   }
 }
 
-spec fn overnight(pledge: Pledge, town: Town, morning: Size) -> Pledge {
-  claim result.candidate == pledge.candidate and result.cause == pledge.cause
+spec fn overnight(rumor: Rumor, town: Town, morning: Size) -> Rumor {
   claim every club: Club {
-    result.heard_on(club) == heard_by_morning(pledge, town, club, morning)
+    result.heard_on(club) == heard_by_morning(rumor, town, club, morning)
   }
 
-  var next = pledge
+  var next = rumor
   for club in Club.all {
-    next.days_heard[Int(club)] = heard_by_morning(pledge, town, club, morning)
+    next.days_heard[Int(club)] = heard_by_morning(rumor, town, club, morning)
   }
 
   next

@@ -2,7 +2,7 @@ import ./causes { Project }
 import ./samples { cause, chain_town }
 import ./setup
 
-fn News.days_heard(self, at: Int) -> List<Size?> { copy @pledges[at].days_heard }
+fn News.days_heard(self, at: Int) -> List<Size?> { copy @pledges[at].word.days_heard }
 
 test "gossip goes link by link, and never reaches a club that shares no member" {
   var news = News()

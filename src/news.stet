@@ -1,7 +1,7 @@
-// The pledges that have been made, and which clubs have heard of them.
+// The pledges and U-turns that have been made, and which clubs have heard of them.
 //
-// Only `announce`, `hold_meeting` and `pass_night` can change who has heard what.
-import ./causes { Cause, Plot, can_deliver, money_needed }
+// Only `announce`, `retract`, `hold_meeting` and `pass_night` can change who has heard what.
+import ./causes { Cause, Plot, Project, can_deliver, money_needed }
 import ./town { Club, Link, Town, club_count, gossip_nights, share_a_member }
 
 pub type Candidate = player | rival
@@ -123,18 +123,28 @@ pub spec fn is_on_time(rumor: Rumor, town: Town, today: Int) -> Bool {
 pub type Pledge {
   pub readonly candidate: Candidate,
   pub readonly cause: Cause,
-  pub readonly word: Rumor = Rumor {},  // Who has heard that it was made.
+  pub readonly word: Rumor = Rumor {},    // Who has heard that it was made.
+  pub readonly u_turn: Rumor = Rumor {},  // Who has heard that it was dropped, if it was.
 }
 
 pub fn Pledge.heard_on(self, club: Club) -> Size? { @word.heard_on(club) }
 
 pub fn Pledge.is_known_to(self, club: Club) -> Bool { @word.is_known_to(club) }
 
-// It's still the same pledge, and no club has forgotten it.
+pub fn Pledge.is_retracted(self) -> Bool { Club.all.any(club => @u_turn.is_known_to(club)) }
+
+// Whether the club has heard the pledge, and hasn't heard that it was dropped.
+pub fn Pledge.stands_with(self, club: Club) -> Bool {
+  @is_known_to(club) and not @u_turn.is_known_to(club)
+}
+
+// It's still the same pledge, retracted only if it was before, and no club has forgotten anything.
 spec fn is_passed_on(before: Pledge, after: Pledge) -> Bool {
   after.candidate == before.candidate
     and after.cause == before.cause
+    and after.is_retracted() == before.is_retracted()
     and is_remembered(before.word, after.word)
+    and is_remembered(before.u_turn, after.u_turn)
 }
 
 pub type News { pub readonly today: Size = 1, pub readonly pledges: List<Pledge> = [] }
@@ -151,10 +161,38 @@ pub fn News.announce(edit self, candidate: Candidate, cause: Cause) {
 
   claim @today == old @today
   claim @pledges.last() is some(made) and made.heard_on(cause.project.club) == @today
+  claim @pledges.last() is some(made) and not made.is_retracted()
 
   var pledge = Pledge { candidate, cause }
   pledge.word.tell(cause.project.club, @today)
   @pledges.push(pledge)
+}
+
+// Tells one club that the pledge of this project has been dropped.
+pub fn News.retract(edit self, project: Project, club: Club) {
+  claim @today == old @today and is_retraction(old self, self, project, club)
+
+  today = @today
+  for edit pledge in @pledges {
+    if pledge.cause.project == project { pledge.u_turn.tell(club, today) }
+  }
+}
+
+// The club that's told has heard of this U-turn today, and nothing else has changed.
+pub spec fn is_retraction(before: News, after: News, project: Project, told: Club) -> Bool {
+  after.pledges.size == before.pledges.size and every at, was in before.pledges {
+    now = after.pledges[at]
+    now.candidate == was.candidate
+      and now.cause == was.cause
+      and now.word == was.word
+      and every club: Club {
+        if was.cause.project == project and club == told and not was.u_turn.is_known_to(club) {
+          now.u_turn.heard_on(club) == before.today
+        } else {
+          now.u_turn.heard_on(club) == was.u_turn.heard_on(club)
+        }
+      }
+  }
 }
 
 // The two clubs tell each other all that they've heard, about both candidates.
@@ -163,12 +201,16 @@ pub fn News.hold_meeting(edit self, first: Club, second: Club) {
   claim every at, before in old @pledges {
     is_passed_on(before, @pledges[at])
       and is_shared(before.word, @pledges[at].word, first, second, @today)
+      and is_shared(before.u_turn, @pledges[at].u_turn, first, second, @today)
   }
 
   claim @today == old @today
 
   today = @today
-  for edit pledge in @pledges { pledge.word.share(first, second, today) }
+  for edit pledge in @pledges {
+    pledge.word.share(first, second, today)
+    pledge.u_turn.share(first, second, today)
+  }
 }
 
 // Moves on to the next morning, when some gossip arrives.
@@ -180,11 +222,19 @@ pub fn News.pass_night(edit self, town: Town) {
     }
   }
 
+  claim every at, before in old @pledges {
+    every club: Club {
+      if @pledges[at].u_turn.is_known_to(club) { could_hear_gossip(before.u_turn, town, club) }
+    }
+  }
+
   // Just the gossip that's due arrives, so none is early, late or lost.
   claim @today == old @today + 1
   claim every at, before in old @pledges {
     every club: Club {
       @pledges[at].heard_on(club) == heard_by_morning(before.word, town, club, @today)
+        and @pledges[at].u_turn.heard_on(club)
+          == heard_by_morning(before.u_turn, town, club, @today)
     }
   }
 
@@ -192,7 +242,10 @@ pub fn News.pass_night(edit self, town: Town) {
 
   @today += 1
   today = @today
-  for edit pledge in @pledges { pledge.word = pledge.word.after_gossip(town, today) }
+  for edit pledge in @pledges {
+    pledge.word = pledge.word.after_gossip(town, today)
+    if pledge.is_retracted() { pledge.u_turn = pledge.u_turn.after_gossip(town, today) }
+  }
 }
 
 // The news on a later morning, if only gossip moves until then.
@@ -209,6 +262,7 @@ pub spec fn News.on_morning(self, town: Town, morning: Size) -> News {
     pledges: last_night.pledges.map(pledge => Pledge {
       ..pledge,
       word: overnight(pledge.word, town, morning),
+      u_turn: overnight(pledge.u_turn, town, morning),
     }),
   }
 }
@@ -226,53 +280,81 @@ spec fn overnight(rumor: Rumor, town: Town, morning: Size) -> Rumor {
   next
 }
 
-// What the club has heard this candidate promise.
+// What the club has heard this candidate promise, and hasn't heard them go back on.
 pub fn News.heard_by(self, club: Club, candidate: Candidate) -> List<Cause> {
   claim result.size
-    == @pledges.count(pledge => pledge.candidate == candidate and pledge.is_known_to(club))
+    == @pledges.count(pledge => pledge.candidate == candidate and pledge.stands_with(club))
   claim every pledge in @pledges {
-    if pledge.candidate == candidate and pledge.is_known_to(club) { result.has(pledge.cause) }
+    if pledge.candidate == candidate
+        and pledge.is_known_to(club)
+        and not pledge.u_turn.is_known_to(club) {
+      result.has(pledge.cause)
+    }
   }
 
   // Each counts once, and there's nothing else.
   claim every cause: Cause {
     result.count_of(cause) == @pledges.count(pledge => {
-      pledge.candidate == candidate and pledge.is_known_to(club) and pledge.cause == cause
+      pledge.candidate == candidate and pledge.stands_with(club) and pledge.cause == cause
     })
   }
 
-  claim if can_deliver(@platform(candidate)) { can_deliver(result) }
+  claim if can_deliver(@platform(candidate)) and is_up_to_date(@pledges, club, candidate) {
+    can_deliver(result)
+  }
 
   proof a_part_needs_no_more(@pledges, club, candidate)
   @pledges
-    .filter(pledge => pledge.candidate == candidate and pledge.is_known_to(club))
+    .filter(pledge => pledge.candidate == candidate and pledge.stands_with(club))
     .map(pledge => pledge.cause)
 }
 
-// All that the candidate has promised.
+// Whether the club isn't still going by a pledge that the candidate has dropped.
+pub spec fn is_up_to_date(pledges: [Pledge], club: Club, candidate: Candidate) -> Bool {
+  every pledge in pledges {
+    if pledge.candidate == candidate and pledge.stands_with(club) { not pledge.is_retracted() }
+  }
+}
+
+// What the club has heard this candidate go back on.
+pub fn News.u_turns_heard_by(self, club: Club, candidate: Candidate) -> List<Cause> {
+  @pledges
+    .filter(pledge => pledge.candidate == candidate and pledge.u_turn.is_known_to(club))
+    .map(pledge => pledge.cause)
+}
+
+// All that the candidate has promised, and not gone back on.
 pub fn News.platform(self, candidate: Candidate) -> List<Cause> {
-  claim result.size == @pledges.count(pledge => pledge.candidate == candidate)
+  claim result.size
+    == @pledges.count(pledge => pledge.candidate == candidate and not pledge.is_retracted())
   claim every pledge in @pledges {
-    if pledge.candidate == candidate { result.has(pledge.cause) }
+    if pledge.candidate == candidate and not pledge.is_retracted() { result.has(pledge.cause) }
   }
 
   claim every cause: Cause {
-    result.count_of(cause)
-      == @pledges.count(pledge => pledge.candidate == candidate and pledge.cause == cause)
+    result.count_of(cause) == @pledges.count(pledge => {
+      pledge.candidate == candidate and not pledge.is_retracted() and pledge.cause == cause
+    })
   }
 
-  @pledges.filter(pledge => pledge.candidate == candidate).map(pledge => pledge.cause)
+  @pledges
+    .filter(pledge => pledge.candidate == candidate and not pledge.is_retracted())
+    .map(pledge => pledge.cause)
 }
 
 proof fn a_part_needs_no_more(pledges: [Pledge], club: Club, candidate: Candidate) {
   spec part = pledges
-    .filter(pledge => pledge.candidate == candidate and pledge.is_known_to(club))
+    .filter(pledge => pledge.candidate == candidate and pledge.stands_with(club))
     .map(pledge => pledge.cause)
-  spec whole = pledges.filter(pledge => pledge.candidate == candidate).map(pledge => pledge.cause)
-  claim money_needed(part) <= money_needed(whole)
-  claim every plot: Plot {
-    part.count(cause => cause.cost == :land(plot))
-      <= whole.count(cause => cause.cost == :land(plot))
+  spec whole = pledges
+    .filter(pledge => pledge.candidate == candidate and not pledge.is_retracted())
+    .map(pledge => pledge.cause)
+  claim if is_up_to_date(pledges, club, candidate) { money_needed(part) <= money_needed(whole) }
+  claim if is_up_to_date(pledges, club, candidate) {
+    every plot: Plot {
+      part.count(cause => cause.cost == :land(plot))
+        <= whole.count(cause => cause.cost == :land(plot))
+    }
   }
 
   if pledges.size > 0 {

@@ -1,8 +1,9 @@
-import ./causes { Project }
 import ./samples { cause, chain_town }
 import ./setup
 
 fn News.days_heard(self, at: Int) -> List<Size?> { copy @pledges[at].word.days_heard }
+
+fn News.days_u_turn_heard(self, at: Int) -> List<Size?> { copy @pledges[at].u_turn.days_heard }
 
 test "gossip goes link by link, and never reaches a club that shares no member" {
   var news = News()
@@ -29,6 +30,34 @@ test "a meeting doesn't pass on what's promised after it" {
   news.announce(:player, cause(:railway, :land(:mill)))
   news.pass_night(chain_town())
   expect not news.pledges[0].is_known_to(:gardeners)
+}
+
+test "a U-turn starts at the club that's told, and travels by gossip and at meetings" {
+  var news = News()
+  news.announce(:player, cause(:pond, :land(:mill)))
+  news.announce(:player, cause(:trout, :money(40)))
+  news.pass_night(chain_town())
+  news.retract(:pond, :beekeepers)
+  expect news.days_u_turn_heard(0) == [none, 2, none, none, none, none, none, none]
+  for _ in 0..4 { news.pass_night(chain_town()) }
+  news.hold_meeting(:gardeners, :dancers)
+  expect news.days_u_turn_heard(0) == [3, 2, 4, 5, none, none, 6, none]
+  expect news.days_heard(0) == [1, 2, 4, 5, none, none, 6, none]
+  expect not news.pledges[1].is_retracted()
+}
+
+test "a retracted pledge leaves the platform at once, but stands with a club until it hears" {
+  var news = News()
+  pond = cause(:pond, :land(:mill))
+  news.announce(:player, pond)
+  news.pass_night(chain_town())
+  news.retract(:pond, :beekeepers)
+  expect news.platform(:player) == []
+  expect news.heard_by(:anglers, :player) == [pond]
+  expect news.u_turns_heard_by(:anglers, :player) == []
+  expect news.heard_by(:beekeepers, :player) == []
+  expect news.u_turns_heard_by(:beekeepers, :player) == [pond]
+  expect news.u_turns_heard_by(:beekeepers, :rival) == []
 }
 
 // Works out the quickest way between every two clubs from the membership lists alone.

@@ -1,6 +1,6 @@
 // What a club makes of a candidate.
 import ./causes { Cause, Conflict, Plot, can_deliver, conflicts_among, is_in_conflict, overdraws }
-import ./news { Candidate, News }
+import ./news { Candidate, News, is_up_to_date }
 import ./town { Club }
 
 pub const kiss_points = 2
@@ -37,9 +37,13 @@ spec fn resources_overdrawn(causes: [Cause]) -> Int {
   Int(overdraws(causes, :treasury)) + Plot.all.count(plot => overdraws(causes, :plot(plot)))
 }
 
+// Whether the club has heard this pledge, and no U-turn on it.
 pub spec fn has_heard(news: News, club: Club, candidate: Candidate, cause: Cause) -> Bool {
   any pledge in news.pledges {
-    pledge.candidate == candidate and pledge.cause == cause and pledge.is_known_to(club)
+    pledge.candidate == candidate
+      and pledge.cause == cause
+      and pledge.is_known_to(club)
+      and not pledge.u_turn.is_known_to(club)
   }
 }
 
@@ -53,10 +57,12 @@ pub fn opinion_of(candidate: Candidate, club: Club, news: News, kisses: [Kiss]) 
   // It never overlooks a contradiction in what it has heard.
   claim result.contradictions.is_empty() == can_deliver(news.heard_by(club, candidate))
 
-  // A candidate who could keep every pledge is never punished.
-  claim if can_deliver(news.platform(candidate)) { result.contradictions.is_empty() }
+  // A candidate who could keep every pledge is never caught, except over one that they've dropped.
+  claim if can_deliver(news.platform(candidate)) and is_up_to_date(news.pledges, club, candidate) {
+    result.contradictions.is_empty()
+  }
 
-  // Nor is anyone thanked for a pledge that the club hasn't heard.
+  // Nor is anyone thanked for a pledge that the club hasn't heard, or knows to be dropped.
   claim every cause in result.believed { has_heard(news, club, candidate, cause) }
 
   // It believes every pledge that it has heard, except those that it has caught out.

@@ -5,6 +5,7 @@ import ./town { Club }
 
 pub const kiss_points = 2
 pub const contradiction_penalty = 2
+pub const u_turn_penalty = 2
 
 // The candidate kissed this club's baby.
 pub data Kiss { candidate: Candidate, club: Club }
@@ -15,6 +16,7 @@ pub data Opinion {
   kissed_baby: Bool,
   believed: List<Cause>,
   contradictions: List<Conflict>,
+  u_turns: List<Cause>,
 }
 
 pub fn Opinion.points(self) -> Int {
@@ -23,10 +25,17 @@ pub fn Opinion.points(self) -> Int {
     == 2 * Int(@kissed_baby)
       + @believed.sum(cause => pleasure(cause, @club))
       - 2 * @contradictions.size
+      - 2 * @u_turns.count(cause => cause.project.club == @club)
 
   kiss = if @kissed_baby { kiss_points } else { 0 }
   pledges = @believed.sum(cause => cause.points_from(@club))
-  kiss + pledges - contradiction_penalty * @contradictions.size
+  u_turns = @u_turns.sum(cause => u_turn_points(cause, @club))
+  kiss + pledges + u_turns - contradiction_penalty * @contradictions.size
+}
+
+// Only the club that wanted the cause minds that it was dropped.
+pub fn u_turn_points(cause: Cause, club: Club) -> Int {
+  if cause.project.club == club { -u_turn_penalty } else { 0 }
 }
 
 spec fn pleasure(cause: Cause, club: Club) -> Int {
@@ -86,10 +95,23 @@ pub fn opinion_of(candidate: Candidate, club: Club, news: News, kisses: [Kiss]) 
   // The penalty is taken once for the budget and once for each plot, however many pledges clash.
   claim result.contradictions.size == resources_overdrawn(news.heard_by(club, candidate))
 
+  // It holds a U-turn against the candidate once it has heard of it, and only then.
+  claim every cause: Cause {
+    result.u_turns.count_of(cause) == news.pledges.count(pledge => {
+      pledge.candidate == candidate and pledge.u_turn.is_known_to(club) and pledge.cause == cause
+    })
+  }
+
   heard = news.heard_by(club, candidate)
   contradictions = conflicts_among(heard)
   believed = heard.filter(cause => not contradictions.any(conflict => conflict.causes.has(cause)))
-  Opinion { club, kissed_baby: kisses.has(Kiss { candidate, club }), believed, contradictions }
+  Opinion {
+    club,
+    kissed_baby: kisses.has(Kiss { candidate, club }),
+    believed,
+    contradictions,
+    u_turns: news.u_turns_heard_by(club, candidate),
+  }
 }
 
 // Whether the club has caught this pledge out. It may have caught others for the same resource,

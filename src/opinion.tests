@@ -1,4 +1,4 @@
-import ./causes { Project }
+import ./causes { Price, Project }
 import ./samples { cause, chain_town }
 
 fn points(club: Club, news: News) -> Int { opinion_of(:player, club, news, []).points() }
@@ -51,4 +51,30 @@ test "two candidates' pledges never conflict with each other" {
   news.announce(:rival, cause(:hives, :land(:mill)))
   news.hold_meeting(:anglers, :beekeepers)
   expect opinion_of(each(Candidate.all), :anglers, news, []).contradictions.is_empty()
+}
+
+test "a U-turn costs the pledge's points, and two more with its own club, as each club hears" {
+  var news = News(), days = List<List<Int>>()
+  news.announce(:player, cause(:pond, :land(:mill), ally: :beekeepers))
+  for _ in 0..3 { news.pass_night(chain_town()) }
+  news.retract(:pond, :choristers)
+  for _ in 0..4 {
+    days.push(Club.all[..3].map(club => points(club, news)))
+    news.pass_night(chain_town())
+  }
+
+  expect days == [[4, 2, 0], [4, 2, 0], [4, 0, 0], [-2, 0, 0]]
+}
+
+test "a club that hears a U-turn forgives just if the rest fit" {
+  (price, expected) = each((Price(60), 4), (Price(61), -2))
+  var news = News()
+  news.announce(:player, cause(:trout, :money(40)))
+  news.announce(:player, cause(:clock, :money(price)))
+  news.announce(:player, cause(:manure, :money(70)))
+  news.hold_meeting(:engineers, :gardeners)
+  news.hold_meeting(:anglers, :engineers)
+  news.retract(:manure, :anglers)
+  expect points(:anglers, news) == expected
+  expect points(:engineers, news) == -2
 }

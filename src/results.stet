@@ -3,7 +3,7 @@ import ./campaign { Campaign, polling_day }
 import ./causes { Cause, Conflict, conflicts_among, is_in_conflict }
 import ./count { ClubVote, Count }
 import ./news { Candidate, News }
-import ./opinion { contradiction_penalty, has_caught, kiss_points, opinion_of }
+import ./opinion { contradiction_penalty, has_caught, kiss_points, opinion_of, u_turn_points }
 import ./town { Club, Town }
 import ./words
 
@@ -61,6 +61,13 @@ fn reasons(vote: ClubVote, candidate: Candidate, news: News) -> List<Reason> {
   for conflict in opinion.contradictions {
     text = "promised {words.contradiction(conflict)}, and isn't believed"
     found.push(Reason { points: -contradiction_penalty, text })
+  }
+
+  for cause in opinion.u_turns {
+    if cause.project.club == club or cause.ally == club {
+      text = "went back on {cause.project.wording}"
+      found.push(Reason { points: u_turn_points(cause, club), text })
+    }
   }
 
   for pledge in news.pledges {

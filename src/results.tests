@@ -1,4 +1,5 @@
 import ./causes { Project }
+import ./count { count_votes }
 import ./samples { after_the_babies, cause, chain_town, exposed_campaign, play_out }
 import ./setup
 
@@ -52,6 +53,25 @@ test "a club's reasons name the kiss, the pledge and the contradiction" {
       Crake  +2  kissed Ada
              +5  promised a carp pond
     """)
+}
+
+test "a U-turn is a reason for the club that wanted it and its second club, once they've heard" {
+  var news = News()
+  news.announce(:player, cause(:pond, :land(:mill), ally: :choristers))
+  for _ in 0..3 { news.pass_night(chain_town()) }
+  news.retract(:pond, :beekeepers)
+  expect players_reasons(news)
+    == ["4 promised a carp pond", "0 did nothing for them", "2 promised a carp pond"]
+  for _ in 0..2 { news.pass_night(chain_town()) }
+  expect players_reasons(news)
+    == ["-2 went back on a carp pond", "0 did nothing for them", "0 went back on a carp pond"]
+}
+
+// What the Anglers, the Beekeepers and the Choristers each say of the player.
+fn players_reasons(news: News) -> List<Text> {
+  count_votes(chain_town(), news, []).clubs[..3].map(vote => {
+    reasons(vote, :player, news).map(reason => "{reason.points} {reason.text}").join(", ")
+  })
 }
 
 test "a second club is only said not to have heard a pledge if it won't have by polling day" (

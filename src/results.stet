@@ -2,7 +2,7 @@
 import ./campaign { Campaign, polling_day }
 import ./causes { Cause, Conflict, conflicts_among, is_in_conflict }
 import ./count { ClubVote, Count }
-import ./news { Candidate, News }
+import ./news { Candidate, News, Pledge }
 import ./opinion { contradiction_penalty, has_caught, kiss_points, opinion_of, u_turn_points }
 import ./town { Club, Town }
 import ./words
@@ -149,7 +149,13 @@ fn uncaught_among(causes: [Cause], news: News, candidate: Candidate) -> List<Cau
   causes.filter(cause => not Club.all.any(club => has_caught(news, club, candidate, cause)))
 }
 
-// Says which pledges got away, given the news on polling day, and when they'll come out.
+// Whether the pledge was dropped, and the club that wanted it has yet to hear.
+fn is_quietly_dropped(pledge: Pledge) -> Bool {
+  pledge.is_retracted() and not pledge.u_turn.is_known_to(pledge.cause.project.club)
+}
+
+// Says which pledges and U-turns got away, given the news on polling day, and when they'll come
+// out.
 pub fn aftermath(town: Town, news: News) -> Text {
   var lines = List<Text>()
   for candidate in Candidate.all {
@@ -160,14 +166,48 @@ pub fn aftermath(town: Town, news: News) -> Text {
       }
 
       (day, club) = first_to_catch(town, news, candidate, getaway.uncaught)
-      delay = (day - polling_day).with_noun("day", "days")
-      discovery = "The {club.title} are the first to smell a rat, {delay} too late."
+      discovery = "The {club.title} are the first to smell a rat, {too_late(day)}."
       lines.push(words.wrapped("{promise}. {discovery}", "  "))
+    }
+
+    for at, pledge in news.pledges {
+      if pledge.candidate != candidate or not is_quietly_dropped(pledge) { continue }
+      project = pledge.cause.project
+      day = day_u_turn_arrives(town, news, at, project.club)
+      discovery = "The {project.club.title} hear of it {too_late(day)}."
+      lines.push(
+        words.wrapped("{words.name(candidate)} went back on {project.name}. {discovery}", "  ")
+      )
     }
   }
 
   if lines.is_empty() { return "Every contradiction came out before the vote." }
   "After the polls close, the gossip goes on.\n{lines.join("\n")}"
+}
+
+fn too_late(day: Int) -> Text { "{(day - polling_day).with_noun("day", "days")} too late" }
+
+// The first day from polling day on that the club knows of the U-turn on the pledge at this
+// position. This ends because gossip reaches every club of an invented town.
+fn day_u_turn_arrives(town: Town, at_the_polls: News, at: Size, club: Club) -> Size {
+  require at < at_the_polls.pledges.size
+  claim result >= at_the_polls.today
+  claim at_the_polls.on_morning(town, result).pledges[at].u_turn.is_known_to(club)
+  claim every earlier in at_the_polls.today..result {
+    not at_the_polls.on_morning(town, earlier).pledges[at].u_turn.is_known_to(club)
+  }
+
+  var news = copy at_the_polls
+  while not news.pledges[at].u_turn.is_known_to(club) {
+    invariant news.today >= at_the_polls.today and news == at_the_polls.on_morning(town, news.today)
+    invariant every earlier in at_the_polls.today..news.today {
+      not at_the_polls.on_morning(town, earlier).pledges[at].u_turn.is_known_to(club)
+    }
+
+    news.pass_night(town)
+  }
+
+  news.today
 }
 
 spec fn catches_any(news: News, club: Club, candidate: Candidate, causes: [Cause]) -> Bool {

@@ -117,3 +117,36 @@ test "a contradiction that comes out on polling day is in time, and one a day la
       to smell a rat, 1 day too late.
     """
 }
+
+// Every club in the chain has caught Crake out over Mill Field. That many days before the polls, he
+// tells the Dancers that the pond is off, which takes four nights to reach the Anglers.
+fn aftermath_of_u_turn(days_before: Int) -> Text {
+  var news = News()
+  news.announce(:rival, cause(:pond, :land(:mill)))
+  news.announce(:rival, cause(:ballroom, :land(:mill)))
+  while news.today < polling_day - days_before { news.pass_night(chain_town()) }
+  news.retract(:pond, :dancers)
+  while news.today < polling_day { news.pass_night(chain_town()) }
+  aftermath(chain_town(), news)
+}
+
+test "a U-turn is an entry just if the club that wanted the cause hasn't heard by polling day" {
+  expect aftermath_of_u_turn(days_before: 4) == "Every contradiction came out before the vote."
+  expect aftermath_of_u_turn(days_before: 3) == """
+    After the polls close, the gossip goes on.
+      Crake went back on pond. The Anglers hear of it 1 day too late.
+    """
+}
+
+test "a pledge that was caught and then forgiven can still get away" {
+  var news = News()
+  news.announce(:player, cause(:pond, :land(:mill)))
+  news.announce(:player, cause(:hives, :land(:mill)))
+  news.pass_night(chain_town())
+  expect has_caught(news, :anglers, :player, cause(:hives, :land(:mill)))
+  news.retract(:pond, :anglers)
+  while news.today < polling_day { news.pass_night(chain_town()) }
+  news.announce(:player, cause(:railway, :land(:mill)))
+  expect getaways(news, :player).map(getaway => words.cause_names(getaway.uncaught))
+    == ["hives and railway"]
+}

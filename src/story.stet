@@ -44,13 +44,27 @@ fn headline(candidate: Candidate, move: Move, before: Campaign) -> Text {
       "{promises} the {project.club.title} {project.wording}, {cost}."
     }
     :meet(first, second) => {
-      swapped = before.news.pledges
-        .filter(pledge => pledge.is_known_to(first) != pledge.is_known_to(second))
-        .map(pledge => words.pledge(pledge.candidate, pledge.cause))
+      swapped = news_to_swap(before.news, first, second)
       talk = if swapped.is_empty() { "the weather" } else { words.listed(swapped) }
       "{brings} the {first.title} and the {second.title} together. They talk about {talk}."
     }
   }
+}
+
+// What just one of the two clubs has heard.
+fn news_to_swap(news: News, first: Club, second: Club) -> List<Text> {
+  var topics = List<Text>()
+  for pledge in news.pledges {
+    if pledge.is_known_to(first) != pledge.is_known_to(second) {
+      topics.push(words.pledge(pledge.candidate, pledge.cause))
+    }
+
+    if pledge.u_turn.is_known_to(first) != pledge.u_turn.is_known_to(second) {
+      topics.push(words.u_turn(pledge.candidate, pledge.cause))
+    }
+  }
+
+  topics
 }
 
 // Says how a move of the player's would change polling day, given the campaign without it and with.
@@ -62,31 +76,55 @@ pub fn preview(before: Campaign, after: Campaign) -> Text {
   ([totals] + reactions(before.news_at_the_polls(), after.news_at_the_polls())).join("\n")
 }
 
-// What the clubs make of whatever reached them between these two moments. News that changes
+// What the clubs make of whatever reached them between these two moments. A pledge that changes
 // nobody's mind is left to the table of who has heard what.
 pub fn reactions(before: News, after: News) -> List<Text> {
-  var lines = List<Text>(), finders = Map<Text, List<Text>>()
+  var approvals = List<Text>(), hearers = Chorus(), forgivers = Chorus(), finders = Chorus()
   for club in Club.all {
     for candidate in Candidate.all {
+      who = words.name_in_sentence(candidate)
       was = opinion_of(candidate, club, before, [])
       now = opinion_of(candidate, club, after, [])
+      for cause in now.u_turns {
+        if was.u_turns.has(cause) { continue }
+        hearers.add(club, "hear that {who} went back on {cause.project.name}.")
+      }
+
+      for conflict in was.contradictions {
+        if now.contradictions.any(still => still.resource == conflict.resource) { continue }
+        forgivers.add(club, "forgive {who} over {words.resource(conflict.resource)}.")
+      }
+
+      // After a U-turn, a club may believe a pledge again, or be left with a smaller contradiction.
+      // Neither is news to it.
+      known = before.heard_by(club, candidate)
       for cause in now.believed {
-        if cause.ally == club and not was.believed.has(cause) {
-          lines.push("  + The {club.title} hear of {words.pledge(candidate, cause)}, and approve.")
+        if cause.ally == club and not known.has(cause) {
+          approvals.push(
+            "  + The {club.title} hear of {words.pledge(candidate, cause)}, and approve."
+          )
         }
       }
 
       for conflict in now.contradictions {
-        if was.contradictions.has(conflict) { continue }
-        finding = "{words.name_in_sentence(candidate)} promised {words.contradiction(conflict)}"
-        finders.get_or_insert(finding, []).push(club.title)
+        if conflict.causes.all(cause => known.has(cause)) { continue }
+        finders.add(club, "find that {who} promised {words.contradiction(conflict)}!")
       }
     }
   }
 
-  for finding, clubs in finders {
-    lines.push(words.wrapped("The {words.listed(clubs)} find that {finding}!", "  ! "))
-  }
+  hearers.lines("  ~ ") + forgivers.lines("  + ") + approvals + finders.lines("  ! ")
+}
 
-  lines
+// Clubs that do the same thing share a line.
+type Chorus { clubs_by_deed: Map<Text, List<Text>> }
+
+fn Chorus.new() -> Chorus { Chorus { clubs_by_deed: Map() } }
+
+fn Chorus.add(edit self, club: Club, deed: Str) {
+  @clubs_by_deed.get_or_insert(deed, []).push(club.title)
+}
+
+fn Chorus.lines(self, label: Str) -> List<Text> {
+  @clubs_by_deed.map((deed, clubs) => words.wrapped("The {words.listed(clubs)} {deed}", label))
 }

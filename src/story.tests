@@ -1,3 +1,4 @@
+import ./causes { Project }
 import ./samples { after_the_babies, cause, chain_town }
 import ./setup
 
@@ -62,4 +63,56 @@ test "clubs that find the same contradiction share a line" {
   expect reactions(before, news) == [
     "  ! The Anglers and Choristers find that Crake promised Mill Field for pond and\n    hall!",
   ]
+}
+
+// Crake has promised Mill Field for each of these, and every club in the chain has heard.
+fn overbuilt(projects: [Project]) -> News {
+  var news = News()
+  for project in projects {
+    news.announce(:rival, cause(project, :land(:mill), ally: :anglers))
+  }
+
+  for _ in 0..4 { news.pass_night(chain_town()) }
+  news
+}
+
+test "clubs that hear a U-turn together share a line, and a pledge that they knew isn't news" {
+  var news = overbuilt([:hives, :hall])
+  before = copy news
+  news.retract(:hall, :beekeepers)
+  news.pass_night(chain_town())
+  expect reactions(before, news) == [
+    "  ~ The Anglers and Beekeepers hear that Crake went back on hall.",
+    "  + The Anglers and Beekeepers forgive Crake over Mill Field.",
+  ]
+}
+
+test "a contradiction that a U-turn only shrinks is neither found again nor forgiven" {
+  var news = overbuilt([:hives, :hall, :ballroom])
+  before = copy news
+  news.retract(:hall, :dancers)
+  expect reactions(before, news) == ["  ~ The Dancers hear that Crake went back on hall."]
+}
+
+test "a club that hears a U-turn and a new contradiction together finds it, and doesn't forgive" {
+  var news = overbuilt([:hives, :hall])
+  news.retract(:hall, :dancers)
+  news.announce(:rival, cause(:ballroom, :land(:mill)))
+  expect news_to_swap(news, :anglers, :dancers) == ["Crake's U-turn on hall", "Crake's ballroom"]
+  before = copy news
+  news.hold_meeting(:anglers, :dancers)
+  expect reactions(before, news) == [
+    "  ~ The Anglers hear that Crake went back on hall.",
+    "  ! The Anglers find that Crake promised Mill Field for hives and ballroom!",
+  ]
+}
+
+test "a second club that hears a pledge along with its U-turn doesn't approve" {
+  var news = News()
+  news.announce(:player, cause(:pond, :land(:mill), ally: :dancers))
+  news.retract(:pond, :anglers)
+  expect news_to_swap(news, :anglers, :dancers) == ["your pond", "your U-turn on pond"]
+  before = copy news
+  news.hold_meeting(:anglers, :dancers)
+  expect reactions(before, news) == ["  ~ The Dancers hear that you went back on pond."]
 }

@@ -1,6 +1,6 @@
 // How the game's things are put into words.
 import unicode/wrapping
-import ./causes { Cause, Conflict, Cost, budget }
+import ./causes { Cause, Conflict, Cost, Resource, budget }
 import ./news { Candidate }
 
 const screen_width = 79
@@ -13,9 +13,25 @@ pub fn name_in_sentence(candidate: Candidate) -> Str {
   if candidate == :player { "you" } else { "Crake" }
 }
 
+fn possessive(candidate: Candidate) -> Str {
+  if candidate == :player { "your" } else { "Crake's" }
+}
+
 // As in "your pond".
 pub fn pledge(candidate: Candidate, cause: Cause) -> Text {
-  "{if candidate == :player { "your" } else { "Crake's" }} {cause.project.name}"
+  "{possessive(candidate)} {cause.project.name}"
+}
+
+// As in "your U-turn on pond".
+pub fn u_turn(candidate: Candidate, cause: Cause) -> Text {
+  "{possessive(candidate)} U-turn on {cause.project.name}"
+}
+
+pub fn resource(needed: Resource) -> Str {
+  match needed {
+    :treasury => "the budget"
+    :plot(plot) => plot.title
+  }
 }
 
 pub fn short_cost(cost: Cost) -> Text {

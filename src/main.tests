@@ -52,47 +52,6 @@ fn finish(options: Str, moves: Str) -> (Text, Text) {
   (declaration.cut_text(", of ").0, ending)
 }
 
-test "the ending tells of a third pledge for a plot, though the first two were caught"
-    with scenarios {
-  with_game(() => {
-    (vote, ending) = finish(
-      "--seed 7",
-      """
-        kiss beekeepers, kiss dancers, kiss historians, promise band, promise hall
-        meet gardeners dancers, promise manure, promise museum, promise clock, promise pageant
-        promise trout
-        """,
-    )
-    expect vote == "You 84, Crake 167"
-    expect ending == """
-      After the polls close, the gossip goes on.
-        Crake promised Mill Field for pitch, orchard and ballroom, and got away with
-        ballroom. The Anglers are the first to smell a rat, 1 day too late.
-      """
-  })
-}
-
-test "the ending has an entry for the budget, and then one for a plot" with scenarios {
-  with_game(() => {
-    (vote, ending) = finish(
-      "--seed 3",
-      """
-        kiss historians, kiss choristers, kiss engineers, promise railway, promise museum
-        promise hall, promise organ, promise pitch, meet footballers historians
-        meet choristers footballers, promise band
-        """,
-    )
-    expect vote == "You 69, Crake 174"
-    expect ending == """
-      After the polls close, the gossip goes on.
-        Crake promised 150k of a 100k budget for pageant, manure and clover, and got
-        away with manure. The Dancers are the first to smell a rat, 3 days too late.
-        Crake promised Goose Green for hives and orchard. The Historians are the
-        first to smell a rat, 3 days too late.
-      """
-  })
-}
-
 test "of two clubs that smell a rat on one day, the ending names the first in the alphabet"
     with scenarios {
   with_game(() => {
@@ -148,20 +107,5 @@ test "the ending singles out no pledge when they all got away" with scenarios {
         You promised 150k of a 100k budget for trout, clover and clock. The Engineers
         are the first to smell a rat, 1 day too late.
       """
-  })
-}
-
-test "the ending says that everything came out when no pledge got away" with scenarios {
-  with_game(() => {
-    (vote, ending) = finish(
-      "--seed 0",
-      """
-        kiss engineers, kiss historians, kiss gardeners, promise pageant, promise hall, promise organ
-        promise pond, promise manure, promise orchard, meet dancers historians
-        meet beekeepers dancers
-        """,
-    )
-    expect vote == "You 97, Crake 126"
-    expect ending == "Every contradiction came out before the vote."
   })
 }

@@ -1,7 +1,6 @@
 import ./causes { Project, conflicts_among }
-import ./commands
 import ./count { count_votes }
-import ./samples { after_the_babies, play_out }
+import ./samples { after_the_babies, play_out, replay }
 import ./setup
 
 fn mover(campaign: Campaign) -> Candidate {
@@ -63,20 +62,6 @@ test "either style beats a careless player, and exposes them at a meeting" {
   expect exposures > 0 and campaign.forecast().majority_of(:rival) > 0
 }
 
-// Crake's next turn in a real game, after the player has typed the moves that the commas separate.
-fn turn_after(seed: u64, style: Style, typed: Str) -> Campaign {
-  var campaign = Campaign(setup.invent(seed))
-  for line in typed.split(',') {
-    command = commands.parse(line)
-    some(:play(move)) = command else panic("each line is a move")
-    campaign.play(choose_move(campaign, :rival, style))
-    campaign.play(move)
-    campaign.sleep()
-  }
-
-  campaign
-}
-
 // Whether this is a meeting after which the count would hold more pledges against Crake, and no
 // more against the player.
 fn hurts_only_crake(campaign: Campaign, move: Move) -> Bool {
@@ -94,26 +79,35 @@ fn pledges_held_against(campaign: Campaign, candidate: Candidate) -> Int {
   })
 }
 
-// In each of these games, he has such a meeting that he rates as highly as any other move.
+// In each of these games, he has such a meeting that he rates as highly as the move he makes.
 test "he doesn't call a meeting that exposes only himself" {
-  (seed, style, typed) = each(
+  (seed, style, moves) = each(
     (
       818,
       Style.wily,
-      "kiss e, kiss c, kiss h, meet b d, meet d h, promise lights, promise clock, promise orchard",
+      """
+        kiss d, kiss e, kiss g, kiss c, kiss f, kiss h, promise trout, meet b d, promise hall
+        meet d h, promise band, promise lights, promise manure, promise clock, promise pond
+        promise orchard
+        """,
     ),
     (
       549,
       Style.hasty,
       """
-        kiss g, kiss e, kiss h, promise museum, promise pitch, promise ballroom, meet a d, meet c h,
-        promise organ, promise band
+        kiss c, kiss g, kiss d, kiss e, kiss b, kiss h, promise clock, promise museum
+        promise railway, promise pitch, promise hall, promise ballroom, promise manure, meet a d
+        promise orchard, meet c h, promise trout, promise organ, promise pond, promise band
         """,
     ),
   )
-  campaign = turn_after(u64(seed), style, typed)
-  expect campaign.legal_moves().any(move => hurts_only_crake(campaign, move))
-  expect not hurts_only_crake(campaign, choose_move(campaign, :rival, style))
+  campaign = replay(u64(seed), moves)
+  chosen = choose_move(campaign, :rival, style)
+  expect not hurts_only_crake(campaign, chosen)
+  expect campaign.legal_moves().any(move => {
+    hurts_only_crake(campaign, move)
+      and worth(campaign, :rival, style, move) >= worth(campaign, :rival, style, chosen)
+  })
 }
 
 // Crake's last turn, after random moves in which he has kept his meetings.

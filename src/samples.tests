@@ -1,6 +1,7 @@
 // Towns, causes and campaigns that several modules' tests share.
 import ./campaign { Campaign, Move }
 import ./causes { Cause, Cost, Project }
+import ./commands
 import ./setup
 import ./town { Club, Town, Voter }
 
@@ -49,5 +50,18 @@ pub fn exposed_campaign() -> Campaign {
   }
 
   campaign.play(:meet(:dancers, :choristers))
+  campaign
+}
+
+// Makes the moves that the commas separate, Crake's and the player's in turn.
+pub fn replay(seed: u64, moves: Str) -> Campaign {
+  var campaign = Campaign(setup.invent(seed))
+  for line in moves.replace("\n", ",").split(',') {
+    command = commands.parse(line)
+    some(:play(move)) = command else panic("each line is a move")
+    campaign.play(move)
+    if campaign.stage == :night { campaign.sleep() }
+  }
+
   campaign
 }

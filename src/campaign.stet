@@ -1,7 +1,7 @@
 // Whose turn it is, and what they may do. Both candidates move through `Campaign.play`.
 import ./causes { Project }
 import ./count { Count, count_votes }
-import ./news { Candidate, News, gossip_goes_on, is_on_time, is_shared }
+import ./news { Candidate, News, gossip_goes_on, is_on_time, is_retraction, is_shared }
 import ./opinion { Kiss }
 import ./setup { Setup }
 import ./town { Club }
@@ -12,7 +12,7 @@ pub const last_day = 11
 pub const polling_day = last_day + 1
 pub const meetings_each = 2
 
-pub type Move = kiss(Club) | promise(Project) | meet(Club, Club)
+pub type Move = kiss(Club) | promise(Project) | meet(Club, Club) | retract(Project, Club)
 pub type Stage = turn(Candidate) | night | polling
 
 pub type Refusal =
@@ -23,12 +23,15 @@ pub type Refusal =
   | already_promised
   | same_club
   | no_meetings_left
+  | second_u_turn
+  | not_own_pledge
+  | pledge_unheard
 
 pub type Campaign {
   pub readonly setup: Frozen<Setup>,
   pub readonly stage: Stage = :turn(:rival),
   pub readonly kisses: List<Kiss> = [],
-  pub readonly meetings_called_by: List<Candidate> = [],
+  pub readonly meetings_called_by: List<Candidate> = [],  // A U-turn counts as a meeting.
   pub readonly news: News = News(),
 }
   // No baby is kissed twice.
@@ -42,6 +45,11 @@ pub type Campaign {
   // Nobody calls more than their share of meetings.
   claim every candidate: Candidate {
     @meetings_called_by.count(caller => caller == candidate) <= meetings_each
+  }
+
+  // Nobody goes back on more than one pledge.
+  claim every candidate: Candidate {
+    @news.pledges.count(pledge => pledge.candidate == candidate and pledge.is_retracted()) <= 1
   }
 
   // A cause is promised once, by one candidate.
@@ -62,6 +70,16 @@ pub type Campaign {
 
   // Whatever the moves, gossip is never held up.
   claim every pledge in @news.pledges { is_on_time(pledge.word, @setup.town, @news.today) }
+  claim every pledge in @news.pledges { is_on_time(pledge.u_turn, @setup.town, @news.today) }
+
+  // No club hears of a U-turn before the pledge.
+  claim every pledge in @news.pledges {
+    every club: Club {
+      if pledge.u_turn.heard_on(club) is some(day) {
+        pledge.heard_on(club) is some(earlier) and earlier <= day
+      }
+    }
+  }
 
 spec fn has_moved_today(stage: Stage, candidate: Candidate) -> Bool {
   stage == :night or (stage == :turn(:player) and candidate == :rival)
@@ -91,6 +109,14 @@ pub fn Campaign.promised_by(self, project: Project) -> Candidate? {
   @news.pledges.first_where(pledge => pledge.cause.project == project)?.candidate
 }
 
+fn Campaign.has_made_u_turn(self, candidate: Candidate) -> Bool {
+  @news.pledges.any(pledge => pledge.candidate == candidate and pledge.is_retracted())
+}
+
+fn Campaign.has_reached(self, project: Project, club: Club) -> Bool {
+  @news.pledges.any(pledge => pledge.cause.project == project and pledge.is_known_to(club))
+}
+
 spec fn Campaign.is_past_the_babies(self) -> Bool {
   every baby in @setup.babies {
     any kiss in @kisses { kiss.club == baby }
@@ -108,16 +134,25 @@ pub fn Campaign.refusal(self, move: Move) -> Refusal? {
       :meet(first, second) => @is_past_the_babies()
         and first != second
         and @meetings_called_by.count_of(mover) < meetings_each
+      :retract(project, club) => @is_past_the_babies()
+        and @meetings_called_by.count_of(mover) < meetings_each
+        and @news.pledges.all(pledge => pledge.candidate != mover or not pledge.is_retracted())
+        and @news.pledges.any(pledge => {
+          pledge.candidate == mover and pledge.cause.project == project and pledge.is_known_to(club)
+        })
     })
 
   :turn(candidate) = @stage else return :out_of_turn
   match move {
     :kiss(baby) if not @setup.babies.has(baby) => :no_baby
     :kiss(baby) if @is_kissed(baby) => :already_kissed
-    :promise(_) | :meet(_, _) if @has_babies_left() => :babies_first
+    :promise(_) | :meet(_, _) | :retract(_, _) if @has_babies_left() => :babies_first
     :promise(project) if @promised_by(project) is not none => :already_promised
-    :meet(_, _) if @meetings_left(candidate) == 0 => :no_meetings_left
+    :retract(_, _) if @has_made_u_turn(candidate) => :second_u_turn
+    :meet(_, _) | :retract(_, _) if @meetings_left(candidate) == 0 => :no_meetings_left
     :meet(first, second) if first == second => :same_club
+    :retract(project, _) if @promised_by(project) != candidate => :not_own_pledge
+    :retract(project, club) if not @has_reached(project, club) => :pledge_unheard
     else => none
   }
 }
@@ -141,6 +176,12 @@ pub fn Campaign.legal_moves(self) -> List<Move> {
     }
   }
 
+  claim every project: Project {
+    every club: Club {
+      if @refusal(:retract(project, club)) is none { result.has(:retract(project, club)) }
+    }
+  }
+
   var moves =
     Club.all.map(club => Move.kiss(club)) + Project.all.map(project => Move.promise(project))
   for at, first in Club.all {
@@ -153,6 +194,9 @@ pub fn Campaign.legal_moves(self) -> List<Move> {
     moves += Club.all[at + 1..].map(second => Move.meet(first, second))
   }
 
+  moves += @news.pledges.flat_map(
+    pledge => Club.all.map(club => Move.retract(pledge.cause.project, club))
+  )
   moves.filter(move => @refusal(move) is none)
 }
 
@@ -175,6 +219,9 @@ pub spec fn is_played(before: Campaign, move: Move, after: Campaign) -> Bool {
       :meet(first, second) => after.kisses == before.kisses
         and after.meetings_called_by == before.meetings_called_by + [candidate]
         and have_met(before.news, after.news, first, second)
+      :retract(project, club) => after.kisses == before.kisses
+        and after.meetings_called_by == before.meetings_called_by + [candidate]
+        and is_retraction(before.news, after.news, project, club)
     }
 }
 
@@ -184,6 +231,7 @@ spec fn is_announced(before: News, after: News, candidate: Candidate, project: P
     and after.pledges == before.pledges + [made]
     and made.candidate == candidate
     and made.cause.project == project
+    and not made.is_retracted()
     and made.heard_on(project.club) == before.today
     and every club: Club { made.is_known_to(club) == (club == project.club) }
 }
@@ -195,6 +243,7 @@ spec fn have_met(before: News, after: News, first: Club, second: Club) -> Bool {
     now.candidate == was.candidate
       and now.cause == was.cause
       and is_shared(was.word, now.word, first, second, before.today)
+      and is_shared(was.u_turn, now.u_turn, first, second, before.today)
   }
 }
 
@@ -212,6 +261,18 @@ pub fn Campaign.play(edit self, move: Move) {
     }
   }
 
+  // A club only hears of a U-turn by day if the candidate tells it, or at a meeting.
+  claim every at, before in old @news.pledges {
+    every club: Club {
+      if @news.pledges[at].u_turn.is_known_to(club) and not before.u_turn.is_known_to(club) {
+        (move == :retract(before.cause.project, club) and old @stage == :turn(before.candidate))
+          or (move is :meet(first, second)
+            and ((club == first and before.u_turn.is_known_to(second))
+              or (club == second and before.u_turn.is_known_to(first))))
+      }
+    }
+  }
+
   if @refusal(move) is some(reason) { fail reason }
   :turn(candidate) = @stage else panic("a move out of turn is refused")
   match move {
@@ -220,6 +281,10 @@ pub fn Campaign.play(edit self, move: Move) {
     :meet(first, second) => {
       @meetings_called_by.push(candidate)
       @news.hold_meeting(first, second)
+    }
+    :retract(project, club) => {
+      @meetings_called_by.push(candidate)
+      @news.retract(project, club)
     }
   }
 

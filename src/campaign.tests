@@ -1,5 +1,5 @@
 import ./causes { conflicts_among }
-import ./samples { after_the_babies, play_out }
+import ./samples { after_the_babies, exposed_campaign, play_out }
 import ./setup
 
 test "babies come first, and each is kissed once" {
@@ -8,6 +8,7 @@ test "babies come first, and each is kissed once" {
   childless = Club.all.first_where(club => not campaign.setup.babies.has(club)) else panic("none")
   expect campaign.play(:promise(:pond)) fails :babies_first
   expect campaign.play(:meet(:anglers, :dancers)) fails :babies_first
+  expect campaign.play(:retract(:pond, :anglers)) fails :babies_first
   expect campaign.play(:kiss(childless)) fails :no_baby
   campaign.play(:kiss(baby))
   expect campaign.play(:kiss(baby)) fails :already_kissed
@@ -35,6 +36,24 @@ test "each candidate can call two meetings, between different clubs" {
 
   expect campaign.play(:meet(:anglers, :dancers)) fails :no_meetings_left
   expect campaign.meetings_left(:rival) == 0 and campaign.meetings_left(:player) == 2
+}
+
+test "a U-turn is on one's own pledge, to a club that has heard it, once, and takes a meeting" {
+  var campaign = exposed_campaign()
+  expect campaign.play(:retract(:pond, :anglers)) fails :not_own_pledge
+  expect campaign.play(:retract(:trout, :anglers)) fails :not_own_pledge
+  expect campaign.play(:retract(:band, :anglers)) fails :pledge_unheard
+  campaign.play(:retract(:band, :choristers))
+  expect campaign.stage == :night and campaign.meetings_left(:player) == 1
+  campaign.sleep()
+
+  // The cause stays closed to both, and Crake still has his own U-turn.
+  expect campaign.play(:promise(:band)) fails :already_promised
+  campaign.play(:retract(:pond, :anglers))
+  expect campaign.meetings_left(:rival) == 0
+  expect campaign.play(:promise(:band)) fails :already_promised
+  expect campaign.play(:retract(:organ, :choristers)) fails :second_u_turn
+  expect campaign.play(:retract(:band, :dancers)) fails :second_u_turn
 }
 
 test "any campaign reaches polling day, and leaves both candidates in a contradiction" (

@@ -11,6 +11,7 @@ pub table Mistake | advice: Str {
   which_baby      | "Whose baby? Type kiss and the name of one baby or its club."
   which_cause     | "Promise what? Type promise and one word from the list of causes."
   which_clubs     | "Which clubs? Type meet and two clubs, as in: meet anglers dancers"
+  which_pledge    | "Retract what? Type your pledge and a club, as in: retract pond anglers"
   which_move      | "Try what? Put try before a move, as in: try promise pond"
 }
 
@@ -40,6 +41,11 @@ fn parse_move(words: [Text]) -> Move {
       club_named(second) else fail Mistake.which_clubs,
     )
     ["meet", ..] => fail Mistake.which_clubs
+    ["retract", project, club] => :retract(
+      project_named(project) else fail Mistake.which_pledge,
+      club_named(club) else fail Mistake.which_pledge,
+    )
+    ["retract", ..] => fail Mistake.which_pledge
     else => fail Mistake.unknown_command
   }
 }

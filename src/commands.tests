@@ -5,6 +5,7 @@ test "every baby, cause and club can be named in full" {
   expect parse("meet {club.title} dancers") == :play(:meet(club, :dancers))
   for project in Project.all {
     expect parse("promise {project.name}") == :play(:promise(project))
+    expect parse("retract {project.name} {club.title}") == :play(:retract(project, club))
   }
 }
 
@@ -25,6 +26,9 @@ test "a mistake says what was missing" {
   expect parse(each("kiss", "kiss zed", "kiss ada dot")) fails :which_baby
   expect parse(each("promise", "promise moon", "promise pond hall")) fails :which_cause
   expect parse(each("meet a", "meet a z", "meet a b c")) fails :which_clubs
+  expect parse(
+    each("retract", "retract pond", "retract a pond", "retract pond z", "retract pond a b")
+  ) fails :which_pledge
   expect parse(each("dance", "the", "quit now", "é")) fails :unknown_command
 }
 

@@ -10,7 +10,8 @@ import ./town { Club }
 
 data Turn { day: Int, candidate: Candidate, move: Move }
 
-// When each club first knows of the pledge in turn `made`, be that before the polls or after.
+// When each club first knows of the pledge or U-turn in turn `made`, be that before the polls or
+// after.
 fn days_known(invented: Setup, turns: [Turn], made: Int, origin: Club) -> Map<Club, Int> {
   var known = Map<Club, Int>(), day = 0
   while known.size < Club.all.size {
@@ -41,6 +42,17 @@ fn days_known(invented: Setup, turns: [Turn], made: Int, origin: Club) -> Map<Cl
   known
 }
 
+// When each club first knows of the U-turn on this cause. It's empty if none was made.
+fn days_u_turn_known(invented: Setup, turns: [Turn], cause: Cause) -> Map<Club, Int> {
+  for at, turn in turns {
+    if turn.move is :retract(project, told) and project == cause.project {
+      return days_known(invented, turns, at, told)
+    }
+  }
+
+  Map()
+}
+
 fn points_for_pledges(heard: [Cause], club: Club) -> Int {
   var points = 0, spent = 0
   for cause in heard {
@@ -67,8 +79,13 @@ fn leads(invented: Setup, turns: [Turn]) -> Map<Club, Int> {
       if turn.move is :kiss(club) { lead.get_or_insert(club, 0) += 2 * sign }
       for cause in invented.causes {
         if turn.move != :promise(cause.project) { continue }
+        dropped = days_u_turn_known(invented, turns, cause)
         for club, day in days_known(invented, turns, at, cause.project.club) {
-          if day <= 12 { heard.get_or_insert(club, []).push(cause) }
+          if dropped.get(club) is some(since) and since <= 12 {
+            if club == cause.project.club { lead.get_or_insert(club, 0) -= 2 * sign }
+          } else if day <= 12 {
+            heard.get_or_insert(club, []).push(cause)
+          }
         }
       }
     }
@@ -81,7 +98,11 @@ fn leads(invented: Setup, turns: [Turn]) -> Map<Club, Int> {
   lead
 }
 
-data Promise { cause: Cause, known: Map<Club, Int> }
+data Promise { cause: Cause, known: Map<Club, Int>, dropped: Map<Club, Int> }
+
+fn Promise.counts_with(self, club: Club, day: Int) -> Bool {
+  @known[club] <= day and not (@dropped.get(club) is some(since) and since <= day)
+}
 
 // The candidate's pledges of this plot, or of money if there's none, in the order they were made.
 fn promises_of(invented: Setup, turns: [Turn], candidate: Candidate, plot: Plot?) -> List<Promise> {
@@ -91,7 +112,8 @@ fn promises_of(invented: Setup, turns: [Turn], candidate: Candidate, plot: Plot?
       if turn.candidate != candidate or turn.move != :promise(cause.project) { continue }
       needs: Plot? = if cause.cost is :land(land) { land } else { none }
       if needs == plot {
-        promises.push(Promise { cause, known: days_known(invented, turns, at, cause.project.club) })
+        known = days_known(invented, turns, at, cause.project.club)
+        promises.push(Promise { cause, known, dropped: days_u_turn_known(invented, turns, cause) })
       }
     }
   }
@@ -108,10 +130,11 @@ fn is_too_much(promises: [Promise]) -> Bool {
   spent_on(promises) > 100 or promises.count(promise => promise.cause.cost is :land(_)) > 1
 }
 
-// The first day on which the club knows of this pledge, and of too many of those that it's among.
+// The first day, from polling day on, when the club goes by this pledge and too many of those that
+// it's among.
 fn day_caught(promise: Promise, among: [Promise], club: Club) -> Int {
-  var day = promise.known[club]
-  while not is_too_much(among.filter(other => other.known[club] <= day)) { day += 1 }
+  var day = max(promise.known[club], 12)
+  while not is_too_much(among.filter(other => other.counts_with(club, day))) { day += 1 }
   day
 }
 
@@ -133,11 +156,12 @@ fn ending(invented: Setup, turns: [Turn]) -> Text {
   var entries = ""
   for (candidate, who) in [(Candidate.player, "You"), (:rival, "Crake")] {
     for plot in [none, some(Plot.mill), some(Plot.green)] {
-      made = promises_of(invented, turns, candidate, plot)
+      ever = promises_of(invented, turns, candidate, plot)
+      made = ever.filter(promise => promise.dropped.is_empty())
       if not is_too_much(made) { continue }
-      got_away = made.filter(promise => Club.all.all(club => day_caught(promise, made, club) > 12))
+      got_away = made.filter(promise => Club.all.all(club => day_caught(promise, ever, club) > 12))
       catches = got_away.flat_map(promise => {
-        Club.all.map(club => (day_caught(promise, made, club), club.title))
+        Club.all.map(club => (day_caught(promise, ever, club), club.title))
       })
 
       (day, finders) = catches.min() else continue
@@ -146,6 +170,15 @@ fn ending(invented: Setup, turns: [Turn]) -> Text {
       if got_away.size < made.size { entries.add(", and got away with {names_of(got_away)}") }
       delay = if day == 13 { "1 day" } else { "{day - 12} days" }
       entries.add(". The {finders} are the first to smell a rat, {delay} too late.")
+    }
+
+    for at, turn in turns {
+      :retract(project, told) = turn.move else continue
+      day = days_known(invented, turns, at, told)[project.club]
+      if turn.candidate != candidate or day <= 12 { continue }
+      delay = if day == 13 { "1 day" } else { "{day - 12} days" }
+      entries.add(" {who} went back on {project.name}.")
+      entries.add(" The {project.club.title} hear of it {delay} too late.")
     }
   }
 

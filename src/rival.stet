@@ -5,8 +5,8 @@ import ./news { Candidate, News }
 import ./opinion { Opinion, has_caught }
 import ./town { Club }
 
-// A hasty rival only forecasts the count after each move. A wily one imagines the rest of the
-// campaign too, with both sides playing hastily.
+// A hasty rival only forecasts the count after each move, and never makes a U-turn. A wily one
+// imagines the rest of the campaign too, with each side taking the move that forecasts best.
 pub type Style = hasty | wily
 
 // A meeting that's kept may expose a later pledge, so it's worth about this many votes of majority.
@@ -26,9 +26,14 @@ pub fn choose_move(campaign: Campaign, candidate: Candidate, style: Style) -> Mo
   // It never calls a meeting that exposes itself and not its opponent.
   claim not is_own_goal(campaign, candidate, result)
 
-  // It passes up no other meeting, kiss or safe pledge that's worth more than the move it makes.
+  // Only a wily one makes a U-turn.
+  claim if result is :retract(_, _) { style == :wily }
+
+  // It passes up no other meeting, kiss, U-turn or safe pledge that's worth more than its move.
   claim every move in campaign.legal_moves() {
-    if not is_own_goal(campaign, candidate, move) and not is_found_out(campaign, candidate, move) {
+    if (style == :wily or move is not :retract(_, _))
+        and not is_own_goal(campaign, candidate, move)
+        and not is_found_out(campaign, candidate, move) {
       worth(campaign, candidate, style, move) <= worth(campaign, candidate, style, result)
     }
   }
@@ -42,7 +47,9 @@ pub fn choose_move(campaign: Campaign, candidate: Candidate, style: Style) -> Mo
     }
   }
 
-  best = discreet_moves(campaign, candidate).max_by(move => worth(campaign, candidate, style, move))
+  best = discreet_moves(campaign, candidate)
+    .filter(move => style == :wily or move is not :retract(_, _))
+    .max_by(move => worth(campaign, candidate, style, move))
   best else panic("there's a cause for every turn")
 }
 
@@ -187,12 +194,12 @@ spec fn is_newly_caught(first: News, second: News, candidate: Candidate) -> Bool
 }
 
 fn hasty_worth(campaign: Campaign, candidate: Candidate, move: Move) -> Int {
-  // It's the majority in the forecast, less 15 for a meeting that could have been kept.
+  // It's the majority in the forecast, less 15 for using a meeting that could have been kept.
   claim after(campaign, move).forecast().majority_of(candidate) - result
-    == if move is :meet(_, _) and campaign.news.today < last_day { 15 } else { 0 }
+    == if move is :meet(_, _) | :retract(_, _) and campaign.news.today < last_day { 15 } else { 0 }
 
   majority = after(campaign, move).forecast().majority_of(candidate)
-  is_spent_early = move is :meet(_, _) and campaign.day() < last_day
+  is_spent_early = move is :meet(_, _) | :retract(_, _) and campaign.day() < last_day
   if is_spent_early { majority - kept_meeting_worth } else { majority }
 }
 
@@ -201,7 +208,12 @@ fn wily_worth(campaign: Campaign, candidate: Candidate, move: Move) -> Int {
   loop {
     match future.stage {
       :turn(mover) => {
-        reply = future.legal_moves().max_by(reply => hasty_worth(future, mover, reply))
+        // It plans its own U-turn, but only expects its opponent's on the last day. Guarding
+        // against one every day loses games to an opponent who doesn't make it.
+        may_retract = mover == candidate or future.day() == last_day
+        reply = future.legal_moves()
+          .filter(reply => may_retract or reply is not :retract(_, _))
+          .max_by(reply => hasty_worth(future, mover, reply))
         future = after(future, reply else panic("there's a cause for every turn"))
       }
       :night => future.sleep()

@@ -79,12 +79,14 @@ fn pledges_held_against(campaign: Campaign, candidate: Candidate) -> Int {
   })
 }
 
-// In each of these games, he has such a meeting that he rates as highly as the move he makes.
+// Each of these games offers him such a meeting. If he's tempted, he rates it as highly as the move
+// that he makes.
 test "he doesn't call a meeting that exposes only himself" {
-  (seed, style, moves) = each(
+  (seed, style, is_tempted, moves) = each(
     (
       818,
       Style.wily,
+      false,
       """
         kiss d, kiss e, kiss g, kiss c, kiss f, kiss h, promise trout, meet b d, promise hall
         meet d h, promise band, promise lights, promise manure, promise clock, promise pond
@@ -92,8 +94,19 @@ test "he doesn't call a meeting that exposes only himself" {
         """,
     ),
     (
+      105,
+      Style.wily,
+      true,
+      """
+        kiss b, kiss d, kiss c, kiss f, kiss a, kiss e, promise hives, meet b g, promise pond
+        meet e g, promise trout, promise clock, promise clover, promise museum, promise organ
+        promise hall
+        """,
+    ),
+    (
       549,
       Style.hasty,
+      true,
       """
         kiss c, kiss g, kiss d, kiss e, kiss b, kiss h, promise clock, promise museum
         promise railway, promise pitch, promise hall, promise ballroom, promise manure, meet a d
@@ -104,10 +117,12 @@ test "he doesn't call a meeting that exposes only himself" {
   campaign = replay(u64(seed), moves)
   chosen = choose_move(campaign, :rival, style)
   expect not hurts_only_crake(campaign, chosen)
-  expect campaign.legal_moves().any(move => {
-    hurts_only_crake(campaign, move)
-      and worth(campaign, :rival, style, move) >= worth(campaign, :rival, style, chosen)
-  })
+  best = campaign.legal_moves()
+      .filter(move => hurts_only_crake(campaign, move))
+      .map(move => worth(campaign, :rival, style, move))
+      .max()
+    else panic("there's such a meeting")
+  expect (best >= worth(campaign, :rival, style, chosen)) == is_tempted
 }
 
 // Crake's last turn, after random moves in which he has kept his meetings.

@@ -134,6 +134,9 @@ table excuse(refusal: Refusal) -> Text {
   :already_promised => "That cause has been taken up already."
   :same_club        => "A meeting takes two different clubs."
   :no_meetings_left => "You've called all {meetings_each} of your meetings."
+  :second_u_turn    => "You've already made your one U-turn."
+  :not_own_pledge   => "You can only go back on a pledge that you made."
+  :pledge_unheard   => "That club hasn't heard that pledge."
 }
 
 fn paragraphs(texts: [Text]) -> Text { texts.join("\n\n") }

@@ -5,6 +5,7 @@ fn line_for(move: Move) -> Text {
     :kiss(club) => "kiss {club.baby}"
     :promise(project) => "promise {project.name}"
     :meet(first, second) => "meet {first.name} {second.name}"
+    :retract(project, club) => "retract {project.name} {club.name}"
   }
 }
 

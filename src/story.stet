@@ -48,6 +48,10 @@ fn headline(candidate: Candidate, move: Move, before: Campaign) -> Text {
       talk = if swapped.is_empty() { "the weather" } else { words.listed(swapped) }
       "{brings} the {first.title} and the {second.title} together. They talk about {talk}."
     }
+    :retract(project, club) => match candidate {
+      :player => "You tell the {club.title} that you've gone back on {project.name}."
+      :rival => "Crake tells the {club.title} that he's gone back on {project.name}."
+    }
   }
 }
 

@@ -1,7 +1,7 @@
 // What the game says about itself.
 import ./campaign { last_day, meetings_each }
 import ./causes { Plot, ally_delight, budget }
-import ./opinion { contradiction_penalty, kiss_points }
+import ./opinion { contradiction_penalty, kiss_points, u_turn_penalty }
 import ./setup { Setup }
 import ./words
 
@@ -19,16 +19,17 @@ pub fn welcome(setup: Setup, seed: u64) -> Text {
 pub const farewell = "You withdraw from the race, to spend more time with your family."
 
 pub const help = """
-  kiss BABY        kiss a baby, as in: kiss ada
-  promise CAUSE    pledge money or land to a club, as in: promise pond
-  meet CLUB CLUB   have two clubs share all they've heard, as in: meet a d
-  try MOVE         see what a move would do, as in: try promise pond
-  map              the clubs, and how long gossip takes between them
-  causes           what the clubs still want
-  news             who has heard each pledge, and when the rest will
-  poll             how each club is set to vote, and why
-  rules            how the game works
-  quit             leave the race
+  kiss BABY            kiss a baby, as in: kiss ada
+  promise CAUSE        pledge money or land to a club, as in: promise pond
+  meet CLUB CLUB       have two clubs share all they've heard, as in: meet a d
+  retract CAUSE CLUB   tell a club of a U-turn on a pledge, as in: retract pond a
+  try MOVE             see what a move would do, as in: try promise pond
+  map                  the clubs, and how long gossip takes between them
+  causes               what the clubs still want
+  news                 who has heard each pledge, and when the rest will
+  poll                 how each club is set to vote, and why
+  rules                how the game works
+  quit                 leave the race
   A name can be cut short, as long as it's clear.
   """
 
@@ -54,6 +55,13 @@ pub fn rules() -> Text {
       {budget}k, or use one plot twice. It stops believing all your pledges of that money or that
       plot, and takes off {contradiction_penalty} points as well. What it hasn't heard can't
       hurt you.
+      """,
+    """
+      Once a game you may make a U-turn: retract a pledge of yours, by telling a club that has heard
+      it. That takes the day's move and one of your meetings, and the cause stays closed. The U-turn
+      travels just as a pledge does. A club that hears it gives no points for that pledge, and
+      forgives you if the rest now fit. The club that wanted the cause takes off {u_turn_penalty}
+      points as well. A club that hasn't heard may still believe the pledge, or catch it out.
       """,
     """
       Every voter votes once, with one club. A club that's level on points splits evenly, and each

@@ -90,7 +90,9 @@ fn Session.briefing(self) -> List<Text> {
 fn Session.prompt(self) -> Text {
   if @campaign.has_babies_left() { return "Your move: kiss BABY, or help." }
   if @campaign.meetings_left(:player) == 0 { return "Your move: promise CAUSE, try MOVE, or help." }
-  "Your move: promise CAUSE, meet CLUB CLUB, try MOVE, or help."
+  can_retract = @campaign.legal_moves().any(move => move is :retract(_, _))
+  u_turn = if can_retract { "retract CAUSE CLUB, " } else { "" }
+  "Your move: promise CAUSE, meet CLUB CLUB, {u_turn}try MOVE, or help."
 }
 
 fn Session.election(self) -> List<Text> {

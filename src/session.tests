@@ -1,4 +1,5 @@
 import ./samples { exposed_campaign }
+import ./town { Club }
 
 fn line_for(move: Move) -> Text {
   match move {
@@ -72,9 +73,26 @@ test "a refusal says what's wrong with the move" {
 
   var session = Session { campaign: exposed_campaign(), style: :hasty }
   expect session.respond("meet a a") == "A meeting takes two different clubs."
-  expect session.respond("meet a b").ends_with("promise CAUSE, meet CLUB CLUB, try MOVE, or help.")
+  expect session.respond("meet a b")
+    .ends_with("meet CLUB CLUB, retract CAUSE CLUB, try MOVE, or help.")
   expect session.respond("meet a b").ends_with("Your move: promise CAUSE, try MOVE, or help.")
   expect session.respond("meet a b") == "You've called all 2 of your meetings."
+}
+
+test "the prompt offers a U-turn only between the first pledge and the U-turn" {
+  var (session, _) = start(1, :hasty)
+  for club in Club.all { _ = session.respond("kiss {club.name}") }
+  without = "Your move: promise CAUSE, meet CLUB CLUB, try MOVE, or help."
+  expect session.respond("") == without
+  expect session.respond("promise museum")
+    .ends_with("Your move: promise CAUSE, meet CLUB CLUB, retract CAUSE CLUB, try MOVE, or help.")
+  expect session.respond("retract museum historians").ends_with(without)
+}
+
+test "help and rules explain the U-turn" {
+  var (session, _) = start(1, :hasty)
+  text = session.respond(each("help", "rules"))
+  expect text.contains("retract") and text.contains("U-turn")
 }
 
 test "a mistake or a refused move is explained, and costs no turn" {

@@ -2,7 +2,7 @@
 import unicode
 import ./campaign { Campaign }
 import ./causes { Cause, ally_delight, budget }
-import ./news { Candidate, Pledge }
+import ./news { Candidate, Pledge, Rumor }
 import ./opinion { has_caught, kiss_points }
 import ./setup { Setup, row_size }
 import ./town { Club }
@@ -85,20 +85,33 @@ pub fn news(campaign: Campaign) -> Text {
   rows[0] += Club.all.map(club => "{club.title[..3]}")
   for pledge in campaign.news_at_the_polls().pledges.sorted_by(pledge => Int(pledge.candidate)) {
     cause = pledge.cause
-    label: List<Text> = [
-      "{words.name(pledge.candidate).pad_end(5)}  {cause.project.name}",
-      words.short_cost(cause.cost),
-    ]
-    rows.push(label + Club.all.map(club => " {news_cell(campaign, pledge, club)}"))
+    name = "{words.name(pledge.candidate).pad_end(5)}  {cause.project.name}"
+    label: List<Text> = [name, words.short_cost(cause.cost)]
+    rows.push(label + Club.all.map(club => " {pledge_cell(campaign, pledge, club)}"))
+    if pledge.is_retracted() {
+      u_turn_label: List<Text> = [name, "U-turn"]
+      rows.push(u_turn_label + Club.all.map(club => " {rumor_cell(campaign, pledge.u_turn, club)}"))
+    }
   }
 
-  "{aligned(rows)}\n* has heard   ! has caught it out   9 will hear on day 9   . not by polling day"
+  var key = "* has heard   ! has caught it out   9 will hear on day 9   . not by polling day"
+  if campaign.news.pledges.any(pledge => pledge.is_retracted()) {
+    key.add("\n- has heard the U-turn (the row below), and no longer counts the pledge")
+  }
+
+  "{aligned(rows)}\n{key}"
 }
 
-fn news_cell(campaign: Campaign, pledge: Pledge, club: Club) -> Text {
-  day = pledge.heard_on(club) else return "."
-  if day > campaign.day() { return "{day}" }
-  if has_caught(campaign.news, club, pledge.candidate, pledge.cause) { "!" } else { "*" }
+fn pledge_cell(campaign: Campaign, pledge: Pledge, club: Club) -> Text {
+  if pledge.u_turn.heard_on(club) is some(day) and day <= campaign.day() { return "-" }
+  if has_caught(campaign.news, club, pledge.candidate, pledge.cause) { return "!" }
+  rumor_cell(campaign, pledge.word, club)
+}
+
+// Takes the rumor as it will be on polling day.
+fn rumor_cell(campaign: Campaign, rumor: Rumor, club: Club) -> Text {
+  day = rumor.heard_on(club) else return "."
+  if day > campaign.day() { "{day}" } else { "*" }
 }
 
 pub fn standing(campaign: Campaign) -> Text {

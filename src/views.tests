@@ -70,3 +70,19 @@ test "the standing shows each side's forecast, money and meetings" {
     Crake  180 votes forecast    0k of 100k pledged  1 meeting left
     """
 }
+
+test "a U-turn has a row under its pledge, and the pledge is no longer added up" {
+  var campaign = exposed_campaign()
+  campaign.play(:retract(:band, :choristers))
+  expect news(campaign) == """
+    Who has heard          Ang  Bee  Cho  Dan  Eng  Foo  Gar  His
+    You    band    50k      9    10   -    !    7    12   8    9
+    You    band    U-turn   9    .    *    8    11   12   12   9
+    You    organ   70k      8    12   *    !    9    11   10   8
+    Crake  pond    green    *    .    7    9    *    .    .    10
+    Crake  hall    mill     8    12   *    *    9    11   10   8
+    * has heard   ! has caught it out   9 will hear on day 9   . not by polling day
+    - has heard the U-turn (the row below), and no longer counts the pledge
+    """
+  expect standing(campaign).lines()[0].ends_with(" 70k of 100k pledged  1 meeting left")
+}

@@ -63,8 +63,8 @@ None.
   The second club has that reason with 0, or "word never got here" if it hasn't heard the pledge.
 - Mornings, moves and `try` say who hears of a U-turn and who forgives. They never report a pledge or
   a contradiction as news to a club that knew it, so one that has only shrunk isn't reported.
-- `try` compares polling day with the move and without. So it says that a club forgives whenever the
-  move spares me its penalty, even if the club has yet to catch me out.
+- `try` compares polling day with the move and without. It only says that a club forgives if the club
+  has caught me out, or will before it hears of the U-turn.
 - A meeting's talk and the news table put a U-turn straight after its pledge. Its row never has a
   `!`, and the pledge's has `-` for each club that has heard it. The key explains those once
   somebody has made one.

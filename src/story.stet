@@ -1,5 +1,6 @@
 // Tells what happens during the campaign.
-import ./campaign { Campaign, Move }
+import ./campaign { Campaign, Move, polling_day }
+import ./causes { Resource }
 import ./news { Candidate, News }
 import ./opinion { opinion_of }
 import ./town { Club }
@@ -77,12 +78,22 @@ pub fn preview(before: Campaign, after: Campaign) -> Text {
   yours = count.votes_for(:player)
   gain = words.signed(yours - before.forecast().votes_for(:player))
   totals = "If only gossip moves after that: you {yours} ({gain}), Crake {count.votes_for(:rival)}."
-  ([totals] + reactions(before.news_at_the_polls(), after.news_at_the_polls())).join("\n")
+  var on_the_way: List<News> = [before.news], news = copy after.news
+  while news.today < polling_day {
+    on_the_way.push(news)
+    news.pass_night(after.setup.town)
+  }
+
+  ([totals] + differences(before.news_at_the_polls(), news, on_the_way)).join("\n")
 }
 
 // What the clubs make of whatever reached them between these two moments. A pledge that changes
 // nobody's mind is left to the table of who has heard what.
-pub fn reactions(before: News, after: News) -> List<Text> {
+pub fn reactions(before: News, after: News) -> List<Text> { differences(before, after, [before]) }
+
+// In a preview, `before` is a polling day that never comes. So a club is only said to forgive what
+// it has caught out at one of the moments that do lead to `after`.
+fn differences(before: News, after: News, on_the_way: [News]) -> List<Text> {
   var approvals = List<Text>(), hearers = Chorus(), forgivers = Chorus(), finders = Chorus()
   for club in Club.all {
     for candidate in Candidate.all {
@@ -95,8 +106,10 @@ pub fn reactions(before: News, after: News) -> List<Text> {
       }
 
       for conflict in was.contradictions {
-        if now.contradictions.any(still => still.resource == conflict.resource) { continue }
-        forgivers.add(club, "forgive {who} over {words.resource(conflict.resource)}.")
+        if not objects(after, club, candidate, conflict.resource)
+            and on_the_way.any(news => objects(news, club, candidate, conflict.resource)) {
+          forgivers.add(club, "forgive {who} over {words.resource(conflict.resource)}.")
+        }
       }
 
       // After a U-turn, a club may believe a pledge again, or be left with a smaller contradiction.
@@ -118,6 +131,11 @@ pub fn reactions(before: News, after: News) -> List<Text> {
   }
 
   hearers.lines("  ~ ") + forgivers.lines("  + ") + approvals + finders.lines("  ! ")
+}
+
+fn objects(news: News, club: Club, candidate: Candidate, resource: Resource) -> Bool {
+  opinion_of(candidate, club, news, []).contradictions
+    .any(conflict => conflict.resource == resource)
 }
 
 // Clubs that do the same thing share a line.

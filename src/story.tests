@@ -1,5 +1,5 @@
 import ./causes { Project }
-import ./samples { after_the_babies, cause, chain_town }
+import ./samples { after_the_babies, cause, chain_town, exposed_campaign }
 import ./setup
 
 fn tell(edit campaign: Campaign, move: Move) -> Text {
@@ -115,4 +115,19 @@ test "a second club that hears a pledge along with its U-turn doesn't approve" {
   before = copy news
   news.hold_meeting(:anglers, :dancers)
   expect reactions(before, news) == ["  ~ The Dancers hear that you went back on pond."]
+}
+
+// Without the U-turn, all eight clubs have the player caught out on polling day. With it, the
+// Beekeepers still do, and the Anglers, Footballers and Historians never will have: they hear it no
+// later than the band. The Engineers and the Gardeners catch the player out first.
+test "a preview only says that a club forgives if it will have had something to forgive" {
+  before = exposed_campaign()
+  var after = copy before
+  after.play(:retract(:band, :choristers))
+  expect preview(before, after).cut('\n').1 == """
+      ~ The Anglers, Choristers, Dancers, Engineers, Footballers, Gardeners and
+        Historians hear that you went back on band.
+      + The Choristers, Dancers, Engineers and Gardeners forgive you over the
+        budget.
+    """
 }

@@ -109,3 +109,157 @@ test "the ending singles out no pledge when they all got away" with scenarios {
       """
   })
 }
+
+// What's printed in answer to the line after the earlier ones, with single spaces for all its
+// spacing.
+fn answer(options: Str, earlier: Str, line: Str) -> Text {
+  before = transcript(options, earlier)
+  after = transcript(options, "{earlier},{line}")
+  after.strip_prefix(before).map(rest => "{rest.trim()}") else panic("a game repeats itself")
+}
+
+fn transcript(options: Str, moves: Str) -> Text {
+  printed = run_command(options, input: "{moves.replace(",", "\n")}\n").stdout
+  printed.trim_end().trim_suffix(manual.farewell).words().list().join(" ")
+}
+
+const caught_over_clover = """
+  kiss footballers, kiss dancers, kiss beekeepers, promise lights, promise pond, promise manure
+  promise clover
+  """
+
+test "a U-turn that's refused or only tried changes nothing" with scenarios {
+  (line, expected) = each(
+    ("retract trout anglers", "You can only go back on a pledge that you made."),
+    ("retract hives beekeepers", "You can only go back on a pledge that you made."),
+    ("retract clover dancers", "That club hasn't heard that pledge."),
+    ("retract clover", "Retract what? Type your pledge and a club, as in: retract pond anglers"),
+    (
+      "try retract clover footballers",
+      "If only gossip moves after that: you 80 (+24), Crake 153. ~ The Choristers, Dancers, "
+        + "Footballers, Gardeners and Historians hear that you went back on clover. "
+        + "+ The Footballers forgive you over the budget.",
+    ),
+  )
+  with_game(() => {
+    options = "--seed 97 --easy"
+    expect answer(options, caught_over_clover, line) == expected
+    poll = answer(options, "{caught_over_clover},{line}", "poll")
+    expect poll == answer(options, caught_over_clover, "poll")
+    expect poll.contains("You 56 votes forecast 130k of 100k pledged 2 meetings left")
+  })
+}
+
+test "the club that's told of a U-turn forgives, while another still finds me out" with scenarios {
+  with_game(() => {
+    options = "--seed 97 --easy"
+    told = answer(options, caught_over_clover, "retract clover footballers")
+    expect told.starts_with(
+      "You tell the Footballers that you've gone back on clover. "
+        + "~ The Footballers hear that you went back on clover. "
+        + "+ The Footballers forgive you over the budget. === Day 9 of 11 ==="
+    )
+    expect told.contains(
+      "! The Anglers find that you promised 130k of a 100k budget for lights, manure and clover! "
+        + "Crake promises the Engineers a miniature railway"
+    )
+    expect told.contains("You 73 votes forecast 80k of 100k pledged 1 meeting left")
+    expect told.contains(
+      "You clover 50k ! ! 12 11 10 - 10 12 You clover U-turn . . 12 11 . * 10 12"
+    )
+    expect told.contains("You lights 50k ! ! * * 10 * * *")
+
+    moves = "{caught_over_clover}, retract clover footballers"
+    expect answer(options, moves, "retract manure gardeners")
+      == "You've already made your one U-turn."
+    expect answer(options, moves, "promise clover") == "That cause has been taken up already."
+  })
+}
+
+test "a U-turn spreads by gossip and at Crake's meeting, and the count gives it as a reason"
+    with scenarios {
+  with_game(() => {
+    told = answer(
+      "--seed 97 --easy",
+      "{caught_over_clover}, retract clover footballers",
+      "promise hives, promise ballroom, promise pitch",
+    )
+    expect told.contains("=== Day 10 of 11 === ~ The Gardeners hear that you went back on clover.")
+    expect told.contains(
+      "Crake brings the Beekeepers and the Dancers together. They talk about your U-turn on clover, "
+        + "your hives and your ballroom. ~ The Beekeepers hear that you went back on clover."
+    )
+    expect told.contains(
+      "Beekeepers: you 13, Crake 11 (you lead by 1 point) You +2 kissed Bertie "
+        + "+5 promised a garden city of hives -2 promised Mill Field for pond and ballroom, and "
+        + "isn't believed -2 went back on clover on every verge Crake"
+    )
+    expect told.contains("(Crake leads by 9 points) You 0 went back on clover on every verge")
+    expect told.contains(
+      "Footballers: you 20, Crake 2 (you lead by 8 points) You +2 kissed Flora +5 promised floodlights"
+    )
+    expect told.contains("You 73, Crake 160, of 233 voters.")
+    expect told.contains(
+      "the gossip goes on. You promised Goose Green for hives and pitch. The Dancers are the first "
+        + "to smell a rat, 2 days too late. Crake promised"
+    )
+  })
+}
+
+test "a club that a U-turn doesn't reach still catches the pledge out" with scenarios {
+  with_game(() => {
+    moves = """
+      kiss engineers, kiss historians, kiss choristers, promise pitch, promise organ, promise museum
+      promise clover, promise orchard, retract pitch gardeners, promise hall, promise band
+      """
+    polling_day = transcript("--seed 13 --easy", moves).cut_text("=== Polling day ===").1 else ""
+    expect polling_day.contains(
+      "Footballers find that you promised Goose Green for pitch and orchard!"
+    )
+    (vote, ending) = finish("--seed 13 --easy", moves)
+    expect vote == "You 99, Crake 150"
+    expect ending == """
+      After the polls close, the gossip goes on.
+        You promised 130k of a 100k budget for organ, clover and band. The Choristers
+        are the first to smell a rat, 2 days too late.
+        You went back on pitch. The Footballers hear of it 2 days too late.
+        Crake promised 160k of a 100k budget for lights, pageant and trout. The
+        Anglers are the first to smell a rat, 1 day too late.
+      """
+  })
+}
+
+test "a U-turn that leaves too much pledged is only heard, and not forgiven" with scenarios {
+  with_game(() => {
+    moves = """
+      kiss dancers, kiss engineers, kiss footballers, promise ballroom, promise clock
+      promise pageant, promise hives, promise manure, promise clover
+      """
+    expect answer("--seed 111 --easy", moves, "retract clock beekeepers").starts_with(
+      "You tell the Beekeepers that you've gone back on clock. "
+        + "~ The Beekeepers hear that you went back on clock. === Day 11 of 11 ==="
+    )
+    (vote, ending) =
+      finish("--seed 111 --easy", "{moves}, retract clock beekeepers, promise museum")
+    expect vote == "You 81, Crake 156"
+    expect ending == """
+      After the polls close, the gossip goes on.
+        You went back on clock. The Engineers hear of it 6 days too late.
+      """
+  })
+}
+
+test "a U-turn is refused with no meeting left, and the game ends as it would have" with scenarios {
+  with_game(() => {
+    options = "--seed 0 --easy"
+    moves = """
+      kiss dancers, kiss historians, kiss gardeners, promise trout, promise railway, promise museum
+      promise clover, meet beekeepers gardeners, meet footballers gardeners
+      """
+    expect answer(options, moves, "retract trout anglers")
+      == "You've called all 2 of your meetings."
+    result = finish(options, "{moves}, retract trout anglers, promise ballroom, promise clock")
+    expect result.0 == "You 166, Crake 57"
+    expect result == finish(options, "{moves}, promise ballroom, promise clock")
+  })
+}

@@ -1,5 +1,5 @@
 import ./causes { conflicts_among }
-import ./samples { after_the_babies, exposed_campaign, play_out }
+import ./samples { after_the_babies, exposed_campaign, pick_move, play_out }
 import ./setup
 
 test "babies come first, and each is kissed once" {
@@ -61,10 +61,10 @@ test "any campaign reaches polling day, and leaves both candidates in a contradi
   choices: [u8; 22],
 ) {
   var campaign = Campaign(setup.invent(seed)), turns = 0
+  favors_u_turns = each(false, true)
   play_out(edit campaign, now => {
-    moves = now.legal_moves()
     turns += 1
-    moves[Int(choices[turns - 1]) % moves.size]
+    pick_move(now, choices[turns - 1], favors_u_turns)
   })
 
   expect turns == 2 * last_day and campaign.day() == polling_day

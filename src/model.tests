@@ -4,7 +4,7 @@ import ./campaign { Campaign, Move }
 import ./causes { Cause, Plot }
 import ./news { Candidate }
 import ./results
-import ./samples { play_out }
+import ./samples { pick_move, play_out }
 import ./setup { Setup }
 import ./town { Club }
 
@@ -187,11 +187,10 @@ fn ending(invented: Setup, turns: [Turn]) -> Text {
 }
 
 // Has the game itself play to polling day, with each choice picking one of the legal moves.
-fn played(invented: Setup, choices: [u8; 22]) -> (Campaign, List<Turn>) {
+fn played(invented: Setup, choices: [u8; 22], favors_u_turns: Bool) -> (Campaign, List<Turn>) {
   var campaign = Campaign(invented), turns = List<Turn>()
   play_out(edit campaign, now => {
-    moves = now.legal_moves()
-    move = moves[Int(choices[turns.size]) % moves.size]
+    move = pick_move(now, choices[turns.size], favors_u_turns)
     candidate: Candidate = if turns.size % 2 == 0 { :rival } else { :player }
     turns.push(Turn { day: 1 + turns.size / 2, candidate, move })
     move
@@ -202,7 +201,7 @@ fn played(invented: Setup, choices: [u8; 22]) -> (Campaign, List<Turn>) {
 
 test "every club's vote is the model's" (seed: u64, choices: [u8; 22]) {
   invented = setup.invent(seed)
-  (campaign, turns) = played(invented, choices)
+  (campaign, turns) = played(invented, choices, each(false, true))
   count = campaign.forecast()
   for club, lead in leads(invented, turns) {
     members = invented.town.voters.filter(voter => voter.home == club)
@@ -214,7 +213,7 @@ test "every club's vote is the model's" (seed: u64, choices: [u8; 22]) {
 
 test "the ending is the model's" (seed: u64, choices: [u8; 22]) {
   invented = setup.invent(seed)
-  (campaign, turns) = played(invented, choices)
+  (campaign, turns) = played(invented, choices, each(false, true))
   printed = results.aftermath(invented.town, campaign.news)
   expect printed.replace("\n  ", " ") == ending(invented, turns)
 }

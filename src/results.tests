@@ -1,15 +1,17 @@
 import ./causes { Project }
 import ./count { count_votes }
-import ./samples { after_the_babies, cause, chain_town, exposed_campaign, play_out, replay }
+import ./samples {
+  after_the_babies, cause, chain_town, exposed_campaign, pick_move, play_out, replay,
+}
 import ./setup
 
 // Reads the printed count as a voter would, and works each club's vote out again from it.
 test "the printed reasons add up to each club's vote" (seed: u64, choices: [u8; 22]) {
   var campaign = Campaign(setup.invent(seed)), turns = 0
+  favors_u_turns = each(false, true)
   play_out(edit campaign, now => {
-    moves = now.legal_moves()
     turns += 1
-    moves[Int(choices[turns - 1]) % moves.size]
+    pick_move(now, choices[turns - 1], favors_u_turns)
   })
 
   blocks = explanation(campaign).split_text("\n\n").map(block => "{block}")

@@ -65,3 +65,17 @@ pub fn replay(seed: u64, moves: Str) -> Campaign {
 
   campaign
 }
+
+// Picks a legal move. Picked evenly, most are meetings, which soon leave none for a U-turn. So
+// `favors_u_turns` picks the kind of move first: mostly a pledge, and else mostly a U-turn.
+pub fn pick_move(campaign: Campaign, choice: u8, favors_u_turns: Bool) -> Move {
+  moves = campaign.legal_moves()
+  of_kind = moves.filter(move => match choice % 10 {
+    0..=6 => move is :promise(_)
+    7..=8 => move is :retract(_, _)
+    else => move is :meet(_, _)
+  })
+
+  if favors_u_turns and not of_kind.is_empty() { return of_kind[Int(choice) / 10 % of_kind.size] }
+  moves[Int(choice) % moves.size]
+}

@@ -1,4 +1,4 @@
-import ./samples { exposed_campaign }
+import ./samples { exposed_campaign, pick_move }
 import ./town { Club }
 
 fn line_for(move: Move) -> Text {
@@ -17,10 +17,10 @@ test "any game ends in a count after one move a day, and fits the screen" (
   choices: [u8; 11],
 ) {
   var (session, text) = start(seed, :hasty)
+  favors_u_turns = each(false, true)
   for choice in choices {
     expect not session.is_over() and fits_the_screen(text)
-    moves = session.campaign.legal_moves()
-    text = session.respond(line_for(moves[Int(choice) % moves.size]))
+    text = session.respond(line_for(pick_move(session.campaign, choice, favors_u_turns)))
   }
 
   expect session.is_over() and fits_the_screen(text)

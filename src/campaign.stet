@@ -1,7 +1,7 @@
 // Whose turn it is, and what they may do. Both candidates move through `Campaign.play`.
 import ./causes { Project }
 import ./count { Count, count_votes }
-import ./news { Candidate, News, gossip_goes_on, is_on_time, is_retraction, is_shared }
+import ./news { Candidate, News, Pledge, gossip_goes_on, is_on_time, is_retraction, is_shared }
 import ./opinion { Kiss }
 import ./setup { Setup }
 import ./town { Club }
@@ -73,13 +73,15 @@ pub type Campaign {
   claim every pledge in @news.pledges { is_on_time(pledge.u_turn, @setup.town, @news.today) }
 
   // No club hears of a U-turn before the pledge.
-  claim every pledge in @news.pledges {
-    every club: Club {
-      if pledge.u_turn.heard_on(club) is some(day) {
-        pledge.heard_on(club) is some(earlier) and earlier <= day
-      }
+  claim every pledge in @news.pledges { is_heard_in_order(pledge) }
+
+spec fn is_heard_in_order(pledge: Pledge) -> Bool {
+  every club: Club {
+    if pledge.u_turn.heard_on(club) is some(day) {
+      pledge.heard_on(club) is some(earlier) and earlier <= day
     }
   }
+}
 
 spec fn has_moved_today(stage: Stage, candidate: Candidate) -> Bool {
   stage == :night or (stage == :turn(:player) and candidate == :rival)
@@ -182,8 +184,35 @@ pub fn Campaign.legal_moves(self) -> List<Move> {
     }
   }
 
-  var moves =
-    Club.all.map(club => Move.kiss(club)) + Project.all.map(project => Move.promise(project))
+  conceivable_moves(@news.pledges).filter(move => @refusal(move) is none)
+}
+
+fn conceivable_moves(pledges: [Pledge]) -> List<Move> {
+  claim every baby: Club { result.has(:kiss(baby)) }
+  claim every project: Project { result.has(:promise(project)) }
+  claim every first: Club {
+    every second: Club {
+      if Int(first) < Int(second) { result.has(:meet(first, second)) }
+    }
+  }
+
+  claim every pledge in pledges {
+    every club: Club { result.has(:retract(pledge.cause.project, club)) }
+  }
+
+  kisses = Club.all.map(club => Move.kiss(club))
+  promises = Project.all.map(project => Move.promise(project))
+  kisses + promises + all_meetings() + all_u_turns(pledges)
+}
+
+fn all_meetings() -> List<Move> {
+  claim every first: Club {
+    every second: Club {
+      if Int(first) < Int(second) { result.has(:meet(first, second)) }
+    }
+  }
+
+  var moves = List<Move>()
   for at, first in Club.all {
     invariant every a: Club {
       every b: Club {
@@ -194,10 +223,24 @@ pub fn Campaign.legal_moves(self) -> List<Move> {
     moves += Club.all[at + 1..].map(second => Move.meet(first, second))
   }
 
-  moves += @news.pledges.flat_map(
-    pledge => Club.all.map(club => Move.retract(pledge.cause.project, club))
-  )
-  moves.filter(move => @refusal(move) is none)
+  moves
+}
+
+fn all_u_turns(pledges: [Pledge]) -> List<Move> {
+  claim every pledge in pledges {
+    every club: Club { result.has(:retract(pledge.cause.project, club)) }
+  }
+
+  var moves = List<Move>()
+  for at, pledge in pledges {
+    invariant every done in pledges[..at] {
+      every club: Club { moves.has(:retract(done.cause.project, club)) }
+    }
+
+    moves += Club.all.map(club => Move.retract(pledge.cause.project, club))
+  }
+
+  moves
 }
 
 // The move is credited to the candidate whose turn it was, and does all that it should and no more.
@@ -283,13 +326,66 @@ pub fn Campaign.play(edit self, move: Move) {
       @news.hold_meeting(first, second)
     }
     :retract(project, club) => {
+      spec before = @news
+      proof is_the_only_pledge(before.pledges, project, candidate, club)
       @meetings_called_by.push(candidate)
       @news.retract(project, club)
+      proof retracts_just_one(before, @news, project, club, candidate)
     }
   }
 
   // The last word is worth a good deal, and goes to the player, who can't search as the rival does.
   @stage = if candidate == :rival { :turn(:player) } else { :night }
+}
+
+proof fn is_the_only_pledge(pledges: [Pledge], project: Project, owner: Candidate, club: Club) {
+  require pledges.count(pledge => pledge.cause.project == project) <= 1
+  require any pledge in pledges {
+    pledge.cause.project == project and pledge.candidate == owner and pledge.is_known_to(club)
+  }
+
+  claim every pledge in pledges {
+    if pledge.cause.project == project { pledge.candidate == owner and pledge.is_known_to(club) }
+  }
+}
+
+proof fn retracts_just_one(
+  before: News,
+  after: News,
+  project: Project,
+  told: Club,
+  owner: Candidate,
+) {
+  require is_retraction(before, after, project, told)
+  require before.pledges.count(pledge => pledge.cause.project == project) <= 1
+  require every pledge in before.pledges {
+    if pledge.cause.project == project { pledge.candidate == owner }
+  }
+
+  claim every who: Candidate {
+    after.pledges.count(pledge => pledge.candidate == who and pledge.is_retracted())
+      <= before.pledges.count(pledge => pledge.candidate == who and pledge.is_retracted())
+        + Int(who == owner)
+  }
+
+  retracts_no_more(before.pledges, after.pledges, project, :player)
+  retracts_no_more(before.pledges, after.pledges, project, :rival)
+}
+
+proof fn retracts_no_more(before: [Pledge], after: [Pledge], project: Project, who: Candidate) {
+  require after.size == before.size
+  require every at, was in before {
+    after[at].candidate == was.candidate
+      and (was.cause.project == project or after[at].is_retracted() == was.is_retracted())
+  }
+
+  claim after.count(pledge => pledge.candidate == who and pledge.is_retracted())
+    <= before.count(pledge => pledge.candidate == who and pledge.is_retracted())
+      + before.count(pledge => pledge.candidate == who and pledge.cause.project == project)
+
+  if before.size > 0 {
+    retracts_no_more(before[..before.size - 1], after[..after.size - 1], project, who)
+  }
 }
 
 pub fn Campaign.sleep(edit self) {

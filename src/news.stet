@@ -131,7 +131,11 @@ pub fn Pledge.heard_on(self, club: Club) -> Size? { @word.heard_on(club) }
 
 pub fn Pledge.is_known_to(self, club: Club) -> Bool { @word.is_known_to(club) }
 
-pub fn Pledge.is_retracted(self) -> Bool { Club.all.any(club => @u_turn.is_known_to(club)) }
+pub fn Pledge.is_retracted(self) -> Bool {
+  claim result == any club: Club { @u_turn.is_known_to(club) }
+
+  Club.all.any(club => @u_turn.is_known_to(club))
+}
 
 // Whether the club has heard the pledge, and hasn't heard that it was dropped.
 pub fn Pledge.stands_with(self, club: Club) -> Bool {

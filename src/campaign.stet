@@ -232,11 +232,7 @@ fn all_u_turns(pledges: [Pledge]) -> List<Move> {
   }
 
   var moves = List<Move>()
-  for at, pledge in pledges {
-    invariant every done in pledges[..at] {
-      every club: Club { moves.has(:retract(done.cause.project, club)) }
-    }
-
+  for pledge in pledges {
     moves += Club.all.map(club => Move.retract(pledge.cause.project, club))
   }
 

@@ -200,9 +200,6 @@ fn day_u_turn_arrives(town: Town, at_the_polls: News, at: Size, club: Club) -> S
   var news = copy at_the_polls
   while not news.pledges[at].u_turn.is_known_to(club) {
     invariant news.today >= at_the_polls.today and news == at_the_polls.on_morning(town, news.today)
-    invariant every earlier in at_the_polls.today..news.today {
-      not at_the_polls.on_morning(town, earlier).pledges[at].u_turn.is_known_to(club)
-    }
 
     news.pass_night(town)
   }

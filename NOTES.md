@@ -53,21 +53,22 @@ None.
   unreadable input exits with 2.
 
 ### U-turns
-- `retract CAUSE CLUB` takes the day's move and one of the two meetings, once a game. The pledge must
-  be the candidate's own, and the club must have heard it. The cause stays closed to both.
+- `retract CAUSE CLUB` takes the day's move and one of the two meetings, once a game. The pledge
+  must be the candidate's own, and the club must have heard it. The cause stays closed to both.
 - At first only that club knows. The U-turn then travels just as a pledge does.
 - A club that has heard it gives no points for that pledge, and leaves it out when it checks the
-  budget and the plots. If the rest fit, it forgives: it believes them and lifts that penalty. A club
-  that hasn't heard may still believe the pledge, or catch it out.
+  budget and the plots. If the rest fit, it forgives: it believes them and lifts that penalty. A
+  club that hasn't heard may still believe the pledge, or catch it out.
 - The club that wanted the cause takes off 2 points once it hears, with the reason "went back on".
   The second club has that reason with 0, or "word never got here" if it hasn't heard the pledge.
-- Mornings, moves and `try` say who hears of a U-turn and who forgives. They never report a pledge or
-  a contradiction as news to a club that knew it, so one that has only shrunk isn't reported.
-- `try` compares polling day with the move and without. It only says that a club forgives if the club
-  has caught me out, or will before it hears of the U-turn.
+- Mornings, moves and `try` say who hears of a U-turn and who forgives. They never report a pledge
+  or a contradiction as news to a club that knew it, so one that has only shrunk isn't reported.
+- `try` compares polling day with the move and without. It only says that a club forgives if the
+  club has caught me out, or will before it hears of the U-turn.
 - A meeting's talk and the news table put a U-turn straight after its pledge. Its row never has a
   `!`, and the pledge's has `-` for each club that has heard it. The key explains those once
   somebody has made one.
 - The money shown as pledged leaves out a retracted pledge, whoever has heard.
 - The prompt offers the move just when I can make it.
-- Crake weighs it with his other moves, and answers within a second. With `--easy` he never makes it.
+- Crake weighs it with his other moves, and answers within a second. With `--easy` he never makes
+  it. As he plans ahead, he only expects mine on the last day.

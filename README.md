@@ -19,6 +19,7 @@ There are eleven days, and one move each a day. Type a line at a time.
 | `kiss ada` | kiss a baby, while there are any |
 | `promise pond` | pledge money or a plot to the club that wants it |
 | `meet anglers dancers` | have two clubs share all they've heard about both of you, twice a game |
+| `retract pond anglers` | tell a club that you've gone back on a pledge, once a game, in place of a meeting |
 | `try promise pond` | see what a move would do to polling day, without making it |
 | `map`, `causes`, `news` | see how fast gossip travels, what's wanted, and who has heard what |
 | `poll` | see how each club is set to vote, and why |
@@ -30,44 +31,57 @@ So tell the truth early, save the rest for late and far away, and keep a meeting
 does the same. At the end, the count gives each club's reasons, and you learn what came out
 too late.
 
+A U-turn starts at a club that has heard the pledge, and travels as a pledge does. A club that hears
+it stops counting that pledge, and forgives you if the rest fit. The club that wanted the cause
+takes off 2 points, if it hears in time. Crake can make one too, except with `--easy`.
+
 ## What's proved
 
 Each of these holds for any town and any moves, provided that the game doesn't panic or hang.
+"Caught out" on polling day means still caught out on that day.
 
 - **Conflicts.** Pledges conflict exactly when they need more than the budget, or one plot twice.
   There's one conflict for each resource that's overdrawn, with all of its pledges and no others.
-- **Opinions.** A club only holds a contradiction against a candidate once it has heard every pledge
-  in it. A candidate who could keep everything is never caught, and one whose pledges conflict in
-  what a club has heard always is. It believes just the pledges that it has heard and not caught
-  out. Its points come from those, from its own baby's kiss, and from one penalty for each resource.
-- **News.** A new pledge is known to one club. At a meeting, just those two clubs learn, and each
-  learns all that the other knew. Otherwise a club hears on the first morning that gossip is due
-  from a club that shares a member with it, never earlier or later. That takes four nights with one
-  shared member, three with two, and two with three.
+- **Opinions.** A club goes by just the pledges that it has heard, less those that it has heard a
+  U-turn on. It only holds a contradiction against a candidate if it goes by every pledge in it. A
+  candidate who could keep everything is never caught, unless the club still goes by a pledge that
+  they've retracted. One whose pledges conflict in what a club goes by always is. It believes just
+  the pledges that it goes by and hasn't caught out. Its points come from those, from its own baby's
+  kiss, from one penalty for each resource, and from one for a U-turn that it has heard of on a
+  cause that it wanted.
+- **News.** A new pledge or U-turn is known to one club. At a meeting, just those two clubs learn,
+  and each learns all that the other knew. Otherwise a club hears on the first morning that gossip
+  is due from a club that shares a member with it, never earlier or later. That takes four nights
+  with one shared member, three with two, and two with three. No club hears of a U-turn before its
+  pledge.
 - **Moves.** Each candidate makes one move a day, Crake first, until polling day. A move is refused
   just when the rules forbid it, and one that's allowed does what it says, to the credit of whoever
-  made it. No baby is kissed twice, nothing is promised while one is left, no cause is promised
-  twice, and nobody calls more than two meetings. A line that isn't a legal move costs no turn.
+  made it. No baby is kissed twice, nothing is promised while one is left, and no cause is promised
+  twice. Nobody makes more than one U-turn, or has more than two meetings, counting a U-turn as one.
+  A line that isn't a legal move costs no turn.
 - **The count.** Every voter is counted once, in their home club, by their own leaning and that
   club's opinions. The list of reasons for a club's vote adds up to each candidate's points there.
 - **The forecast and the result.** The forecast counts the news as it will be on polling day if only
   gossip moves, and no night changes it. The declaration is written from the count of the news as it
   really stands on polling day, and names the candidate with more votes.
-- **Crake.** He only picks legal moves. He only makes a pledge that gossip will expose by polling
-  day if that's true of every pledge that's open to him. He never calls a meeting that exposes him
-  and not you, counting what gossip alone wouldn't have exposed by polling day. Of the moves that
-  this leaves, he picks one that he rates highest. With `--easy`, that rating is his majority in the
-  forecast, less 15 for a meeting before the last day. His rating without `--easy` is only tested.
+- **Crake.** He only picks legal moves, and with `--easy` never a U-turn. He only makes a pledge
+  that gossip will leave caught out on polling day if that's true of every pledge that's open to
+  him. He never calls a meeting that exposes him and not you, counting what gossip alone wouldn't
+  have left caught out on polling day. Of the moves that this leaves, he picks one that he rates
+  highest. With `--easy`, that rating is his majority in the forecast, less 15 for a meeting before
+  the last day. His rating without `--easy` is only tested.
 - **The ending.** It's given the news of polling day. The list that it's written from has every
-  pledge that got away, and no other: each one whose budget or plot its candidate overdrew, and that
-  no club has caught out. The search for who smells a rat finds the first day and the first club.
+  pledge that got away, and no other: each one whose budget or plot its candidate overdrew, leaving
+  out a retracted pledge, and that no club has caught out. The search for who smells a rat finds the
+  first day and the first club, and the search for when a U-turn reaches a club finds the first day.
+  Which U-turns get an entry is only tested.
 
 ## What's only tested
 
 - The step from those answers to the screen: that the printed reasons add up to each club's printed
-  vote, that the ending prints its list in order with the right club and delay, the map, the pages
-  and all the other text. The votes and the endings of random whole elections are also compared with
-  a separate model of the rules.
+  vote, that the ending prints its list in order with the right club and delay, who is said to hear,
+  find or forgive, the map, the pages and all the other text. The votes and the endings of random
+  whole elections, with U-turns, are also compared with a separate model of the rules.
 - That a typed line is read as the right move, that the game then makes that move and the one that
   Crake picks, and the exit codes.
 - The sizes of the budget, the allowance of meetings and the campaign. The proofs take those three
@@ -77,4 +91,8 @@ Each of these holds for any town and any moves, provided that the game doesn't p
 - That Crake plays well. On the last day of random games, no meeting that he's willing to call would
   have won him a better count against the player's best reply. In 60 towns, his meetings expose a
   careless player on the spot in at least 45, or 54 with `--easy`. In a few fixed towns he beats
-  that player, and mostly gets a contradiction past polling day.
+  that player, and mostly gets a contradiction past polling day. Against random moves in 60
+  towns, he makes a U-turn in at least one.
+
+That he answers within a second was only measured by hand: his slowest answer in 60 games took 0.2
+s.

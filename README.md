@@ -94,5 +94,4 @@ Each of these holds for any town and any moves, provided that the game doesn't p
   that player, and mostly gets a contradiction past polling day. Against random moves in 60
   towns, he makes a U-turn in at least one.
 
-That he answers within a second was only measured by hand: his slowest answer in 60 games took 0.2
-s.
+Crake's speed was only measured by hand. His slowest answer in 60 games took 0.2 seconds.

@@ -1,7 +1,10 @@
 # Notes
 
 ## Open questions
-None.
+- What should happen when a U-turn would overtake its pledge? At one night less a line, it can be due
+  at a club that hasn't heard the pledge, which rule 8 forbids. For now it waits that one night, and
+  they arrive together. So a U-turn that has caught up with its pledge goes on at the map's speed.
+  It could instead bring the pledge with it, but then a pledge would travel faster than the map shows.
 
 ## Rules that must always hold
 1. A club never punishes me for a contradiction until it has heard every pledge in it.
@@ -18,6 +21,7 @@ None.
    pledges together overdraw its resource, and no club has it caught out on that day. A retracted
    pledge is no longer one of its candidate's: it isn't listed or added up, and can't get away.
 8. A club acts on a U-turn only once it has heard of it, and never hears of it before the pledge.
+9. If only gossip moves, each club hears on the day that the news table shows.
 
 ## Other rules
 - Crake moves first each day, and the player has the last word. Both see everything.
@@ -32,7 +36,7 @@ None.
   carry news.
 - A cause can be promised once, by one candidate. The two candidates' pledges never conflict.
 - A pledge is made in front of the club that wants it. A second club likes it too, once it hears.
-- Gossip takes four nights between clubs that share one member, three with two, and two with three.
+- A pledge takes four nights between clubs that share one member, three with two, and two with three.
 - Gossip that arrives on the morning of polling day counts.
 - A meeting takes effect at once, may join any two clubs, and is allowed with no news to swap.
 - A kiss counts with the baby's club alone, and isn't passed on.
@@ -55,7 +59,10 @@ None.
 ### U-turns
 - `retract CAUSE CLUB` takes the day's move and one of the two meetings, once a game. The pledge
   must be the candidate's own, and the club must have heard it. The cause stays closed to both.
-- At first only that club knows. The U-turn then travels just as a pledge does.
+- At first only that club knows. Gossip then carries the U-turn across each line in one night less
+  than the map shows, counting from the day on which a club hears it. A meeting passes it on at once.
+- If a club hasn't heard the pledge by the morning that the U-turn is due, the U-turn comes a morning
+  later (rule 8), even if a meeting brings the pledge in between. The pledge is never hurried.
 - A club that has heard it gives no points for that pledge, and leaves it out when it checks the
   budget and the plots. If the rest fit, it forgives: it believes them and lifts that penalty. A
   club that hasn't heard may still believe the pledge, or catch it out.

@@ -136,9 +136,9 @@ test "a U-turn that's refused or only tried changes nothing" with scenarios {
     ("retract clover", "Retract what? Type your pledge and a club, as in: retract pond anglers"),
     (
       "try retract clover footballers",
-      "If only gossip moves after that: you 80 (+24), Crake 153. ~ The Choristers, Dancers, "
-        + "Footballers, Gardeners and Historians hear that you went back on clover. "
-        + "+ The Footballers forgive you over the budget.",
+      "If only gossip moves after that: you 88 (+32), Crake 145. ~ The Anglers, Choristers, "
+        + "Dancers, Footballers, Gardeners and Historians hear that you went back on clover. "
+        + "+ The Anglers and Footballers forgive you over the budget.",
     ),
   )
   with_game(() => {
@@ -163,9 +163,9 @@ test "the club that's told of a U-turn forgives, while another still finds me ou
       "! The Anglers find that you promised 130k of a 100k budget for lights, manure and clover! "
         + "Crake promises the Engineers a miniature railway"
     )
-    expect told.contains("You 73 votes forecast 80k of 100k pledged 1 meeting left")
+    expect told.contains("You 81 votes forecast 80k of 100k pledged 1 meeting left")
     expect told.contains(
-      "You clover 50k ! ! 12 11 10 - 10 12 You clover U-turn . . 12 11 . * 10 12"
+      "You clover 50k ! ! 12 11 10 - 10 12 You clover U-turn 12 . 12 11 . * 10 12"
     )
     expect told.contains("You lights 50k ! ! * * 10 * * *")
 
@@ -186,19 +186,19 @@ test "a U-turn spreads by gossip and at Crake's meeting, and the count gives it 
     )
     expect told.contains("=== Day 10 of 11 === ~ The Gardeners hear that you went back on clover.")
     expect told.contains(
-      "Crake brings the Beekeepers and the Dancers together. They talk about your U-turn on clover, "
-        + "your hives and your ballroom. ~ The Beekeepers hear that you went back on clover."
+      "Crake brings the Anglers and the Dancers together. They talk about Crake's pageant, "
+        + "your U-turn on clover, your hives and your ballroom. "
+        + "~ The Anglers hear that you went back on clover."
     )
     expect told.contains(
-      "Beekeepers: you 13, Crake 11 (you lead by 1 point) You +2 kissed Bertie "
-        + "+5 promised a garden city of hives -2 promised Mill Field for pond and ballroom, and "
-        + "isn't believed -2 went back on clover on every verge Crake"
+      "Beekeepers: you 16, Crake 8 (you lead by 3 points) You +2 kissed Bertie "
+        + "+5 promised a garden city of hives -2 went back on clover on every verge Crake"
     )
     expect told.contains("(Crake leads by 9 points) You 0 went back on clover on every verge")
     expect told.contains(
       "Footballers: you 20, Crake 2 (you lead by 8 points) You +2 kissed Flora +5 promised floodlights"
     )
-    expect told.contains("You 73, Crake 160, of 233 voters.")
+    expect told.contains("You 74, Crake 159, of 233 voters.")
     expect told.contains(
       "the gossip goes on. You promised Goose Green for hives and pitch. The Dancers are the first "
         + "to smell a rat, 2 days too late. Crake promised"
@@ -210,19 +210,19 @@ test "a club that a U-turn doesn't reach still catches the pledge out" with scen
   with_game(() => {
     moves = """
       kiss engineers, kiss historians, kiss choristers, promise pitch, promise organ, promise museum
-      promise clover, promise orchard, retract pitch gardeners, promise hall, promise band
+      promise clover, promise orchard, promise hall, retract pitch gardeners, promise band
       """
     polling_day = transcript("--seed 13 --easy", moves).cut_text("=== Polling day ===").1 else ""
     expect polling_day.contains(
-      "Footballers find that you promised Goose Green for pitch and orchard!"
+      "Choristers find that you promised Goose Green for pitch and orchard!"
     )
     (vote, ending) = finish("--seed 13 --easy", moves)
-    expect vote == "You 99, Crake 150"
+    expect vote == "You 95, Crake 154"
     expect ending == """
       After the polls close, the gossip goes on.
         You promised 130k of a 100k budget for organ, clover and band. The Choristers
         are the first to smell a rat, 2 days too late.
-        You went back on pitch. The Footballers hear of it 2 days too late.
+        You went back on pitch. The Footballers hear of it 1 day too late.
         Crake promised 160k of a 100k budget for lights, pageant and trout. The
         Anglers are the first to smell a rat, 1 day too late.
       """
@@ -244,7 +244,7 @@ test "a U-turn that leaves too much pledged is only heard, and not forgiven" wit
     expect vote == "You 81, Crake 156"
     expect ending == """
       After the polls close, the gossip goes on.
-        You went back on clock. The Engineers hear of it 6 days too late.
+        You went back on clock. The Engineers hear of it 3 days too late.
       """
   })
 }

@@ -13,6 +13,13 @@ data Turn { day: Int, candidate: Candidate, move: Move }
 // When each club first knows of the pledge or U-turn in turn `made`, be that before the polls or
 // after.
 fn days_known(invented: Setup, turns: [Turn], made: Int, origin: Club) -> Map<Club, Int> {
+  // For a U-turn, this is when each club first knows of the pledge.
+  var pledged: Map<Club, Int>? = none
+  if turns[made].move is :retract(project, _) {
+    at = turns.find_where(turn => turn.move == :promise(project)) else panic("it was promised")
+    pledged = days_known(invented, turns, at, project.club)
+  }
+
   var known = Map<Club, Int>(), day = 0
   while known.size < Club.all.size {
     day += 1
@@ -22,9 +29,14 @@ fn days_known(invented: Setup, turns: [Turn], made: Int, origin: Club) -> Map<Cl
           [(source, some(club)), (club, some(source))].has((voter.home, voter.second))
         })
 
-        if shared > 0 and day - since >= max(5 - shared, 1) and not known.has(club) {
-          known[club] = day
+        if shared == 0 or known.has(club) { continue }
+        due = if pledged is some(days) {
+          max(since + [3, 2, 1][shared - 1], days[club])
+        } else {
+          since + max(5 - shared, 1)
         }
+
+        if day >= due { known[club] = day }
       }
     }
 

@@ -43,18 +43,26 @@ pub spec fn is_shared(before: Rumor, after: Rumor, first: Club, second: Club, to
   }
 }
 
-fn Rumor.has_crossed(self, link: Link, today: Size) -> Bool {
-  @heard_on(link.from) is some(day) and link.nights <= today - day
+// What a rumor is about. A U-turn comes with who has heard its pledge, as of this morning.
+type Topic = pledge | u_turn(Rumor)
+
+fn Rumor.has_crossed(self, topic: Topic, link: Link, today: Size) -> Bool {
+  day = @heard_on(link.from) else return false
+  match topic {
+    :pledge => link.nights <= today - day
+    // A U-turn is better gossip, but means nothing to a club that hasn't heard the pledge.
+    :u_turn(word) => link.nights - 1 <= today - day and word.is_known_to(link.to)
+  }
 }
 
-fn Rumor.after_gossip(self, town: Town, today: Size) -> Rumor {
+fn Rumor.after_gossip(self, topic: Topic, town: Town, today: Size) -> Rumor {
   claim is_remembered(self, result)
   claim every club: Club {
     if result.is_known_to(club) { could_hear_gossip(self, town, club) }
   }
 
   claim every club: Club {
-    result.heard_on(club) == heard_by_morning(self, town, club, today)
+    result.heard_on(club) == heard_by_morning(self, topic, town, club, today)
   }
 
   var next = self
@@ -63,10 +71,10 @@ fn Rumor.after_gossip(self, town: Town, today: Size) -> Rumor {
     invariant every club: Club {
       next.is_known_to(club)
         == (@is_known_to(club)
-          or any done in town.links[..at] { done.to == club and @has_crossed(done, today) })
+          or any done in town.links[..at] { done.to == club and @has_crossed(topic, done, today) })
     }
 
-    if @has_crossed(link, today) { next.tell(link.to, today) }
+    if @has_crossed(topic, link, today) { next.tell(link.to, today) }
   }
 
   next
@@ -84,19 +92,29 @@ spec fn could_hear_gossip(rumor: Rumor, town: Town, club: Club) -> Bool {
   }
 }
 
-// Whether a club that shares a member with this one has known for long enough to have told it.
-spec fn is_gossip_due(rumor: Rumor, town: Town, club: Club, morning: Int) -> Bool {
+// Whether a club that shares a member with this one has known for long enough to have told it. A
+// U-turn takes one night less than a pledge, but isn't due at a club until its pledge is there.
+spec fn is_gossip_due(rumor: Rumor, topic: Topic, town: Town, club: Club, morning: Int) -> Bool {
   any source: Club {
     rumor.heard_on(source) is some(day)
       and gossip_nights(town.voters, source, club) is some(nights)
-      and day + nights <= morning
+      and match topic {
+        :pledge => day + nights <= morning
+        :u_turn(word) => day + nights - 1 <= morning and word.is_known_to(club)
+      }
   }
 }
 
 // The day on which the club first heard, as of this morning, given the rumor as of last night.
-spec fn heard_by_morning(rumor: Rumor, town: Town, club: Club, morning: Size) -> Size? {
+spec fn heard_by_morning(
+  rumor: Rumor,
+  topic: Topic,
+  town: Town,
+  club: Club,
+  morning: Size,
+) -> Size? {
   if rumor.is_known_to(club) { return rumor.heard_on(club) }
-  if is_gossip_due(rumor, town, club, morning) { morning } else { none }
+  if is_gossip_due(rumor, topic, town, club, morning) { morning } else { none }
 }
 
 // Each club that has only just heard has today's date, from which its own gossip is timed.
@@ -236,9 +254,9 @@ pub fn News.pass_night(edit self, town: Town) {
   claim @today == old @today + 1
   claim every at, before in old @pledges {
     every club: Club {
-      @pledges[at].heard_on(club) == heard_by_morning(before.word, town, club, @today)
+      @pledges[at].heard_on(club) == heard_by_morning(before.word, :pledge, town, club, @today)
         and @pledges[at].u_turn.heard_on(club)
-          == heard_by_morning(before.u_turn, town, club, @today)
+          == heard_by_morning(before.u_turn, :u_turn(@pledges[at].word), town, club, @today)
     }
   }
 
@@ -247,8 +265,10 @@ pub fn News.pass_night(edit self, town: Town) {
   @today += 1
   today = @today
   for edit pledge in @pledges {
-    pledge.word = pledge.word.after_gossip(town, today)
-    if pledge.is_retracted() { pledge.u_turn = pledge.u_turn.after_gossip(town, today) }
+    pledge.word = pledge.word.after_gossip(:pledge, town, today)
+    if pledge.is_retracted() {
+      pledge.u_turn = pledge.u_turn.after_gossip(:u_turn(pledge.word), town, today)
+    }
   }
 }
 
@@ -265,20 +285,25 @@ pub spec fn News.on_morning(self, town: Town, morning: Size) -> News {
     today: morning,
     pledges: last_night.pledges.map(pledge => Pledge {
       ..pledge,
-      word: overnight(pledge.word, town, morning),
-      u_turn: overnight(pledge.u_turn, town, morning),
+      word: overnight(pledge.word, :pledge, town, morning),
+      u_turn: overnight(
+        pledge.u_turn,
+        :u_turn(overnight(pledge.word, :pledge, town, morning)),
+        town,
+        morning,
+      ),
     }),
   }
 }
 
-spec fn overnight(rumor: Rumor, town: Town, morning: Size) -> Rumor {
+spec fn overnight(rumor: Rumor, topic: Topic, town: Town, morning: Size) -> Rumor {
   claim every club: Club {
-    result.heard_on(club) == heard_by_morning(rumor, town, club, morning)
+    result.heard_on(club) == heard_by_morning(rumor, topic, town, club, morning)
   }
 
   var next = rumor
   for club in Club.all {
-    next.days_heard[Int(club)] = heard_by_morning(rumor, town, club, morning)
+    next.days_heard[Int(club)] = heard_by_morning(rumor, topic, town, club, morning)
   }
 
   next

@@ -1,5 +1,6 @@
 import ./samples { cause, chain_town }
 import ./setup
+import ./town { Voter }
 
 fn News.days_heard(self, at: Int) -> List<Size?> { copy @pledges[at].word.days_heard }
 
@@ -58,6 +59,51 @@ test "a retracted pledge leaves the platform at once, but stands with a club unt
   expect news.heard_by(:beekeepers, :player) == []
   expect news.u_turns_heard_by(:beekeepers, :player) == [pond]
   expect news.u_turns_heard_by(:beekeepers, :rival) == []
+}
+
+// The pond is promised to the Anglers on day 1, and is retracted there after this many nights.
+fn pond_retracted(town: Town, nights: Int) -> News {
+  var news = News()
+  news.announce(:player, cause(:pond, :land(:mill)))
+  for _ in 0..nights { news.pass_night(town) }
+  news.retract(:pond, :anglers)
+  news
+}
+
+fn anglers_and_dancers(shared: Size) -> Town {
+  Town(List.filled(shared, Voter { home: :anglers, second: :dancers }))
+}
+
+test "a U-turn takes one night less than a pledge, though never less than one" {
+  (shared, nights) = each((1, 3), (2, 2), (3, 1), (4, 1))
+  town = anglers_and_dancers(Size(shared))
+  var news = pond_retracted(town, nights: each(1, 9))
+  made = news.today
+  for _ in 0..5 { news.pass_night(town) }
+  expect news.pledges[0].u_turn.heard_on(:dancers) == Size(made + nights)
+}
+
+test "a U-turn that catches up with its pledge travels with it, and doesn't hurry it" {
+  var news = pond_retracted(chain_town(), nights: 0)
+  for _ in 0..9 { news.pass_night(chain_town()) }
+  expect news.days_heard(0) == [1, 2, 4, 5, none, none, none, none]
+  expect news.days_u_turn_heard(0) == news.days_heard(0)
+}
+
+test "a U-turn waits a night for its pledge, unless a meeting has brought the pledge in time" {
+  (meeting_day, arrival) = each((3, 4), (4, 5))
+  town = anglers_and_dancers(1)
+  var news = News()
+  news.announce(:player, cause(:pond, :land(:mill)))
+  news.hold_meeting(:anglers, :gardeners)
+  news.retract(:pond, :anglers)
+  for _ in 0..9 {
+    if news.today == meeting_day { news.hold_meeting(:gardeners, :dancers) }
+    news.pass_night(town)
+  }
+
+  expect news.pledges[0].heard_on(:dancers) == Size(meeting_day)
+  expect news.pledges[0].u_turn.heard_on(:dancers) == Size(arrival)
 }
 
 // Works out the quickest way between every two clubs from the membership lists alone.

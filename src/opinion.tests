@@ -63,7 +63,7 @@ test "a U-turn costs the pledge's points, and two more with its own club, as eac
     news.pass_night(chain_town())
   }
 
-  expect days == [[4, 2, 0], [4, 2, 0], [4, 0, 0], [-2, 0, 0]]
+  expect days == [[4, 2, 0], [4, 0, 0], [-2, 0, 0], [-2, 0, 0]]
 }
 
 test "a club that hears a U-turn forgives just if the rest fit" {

@@ -121,7 +121,7 @@ test "a contradiction that comes out on polling day is in time, and one a day la
 }
 
 // Every club in the chain has caught Crake out over Mill Field. That many days before the polls, he
-// tells the Dancers that the pond is off, which takes four nights to reach the Anglers.
+// tells the Dancers that the pond is off, which takes three nights to reach the Anglers.
 fn aftermath_of_u_turn(days_before: Int) -> Text {
   var news = News()
   news.announce(:rival, cause(:pond, :land(:mill)))
@@ -133,8 +133,8 @@ fn aftermath_of_u_turn(days_before: Int) -> Text {
 }
 
 test "a U-turn is an entry just if the club that wanted the cause hasn't heard by polling day" {
-  expect aftermath_of_u_turn(days_before: 4) == "Every contradiction came out before the vote."
-  expect aftermath_of_u_turn(days_before: 3) == """
+  expect aftermath_of_u_turn(days_before: 3) == "Every contradiction came out before the vote."
+  expect aftermath_of_u_turn(days_before: 2) == """
     After the polls close, the gossip goes on.
       Crake went back on pond. The Anglers hear of it 1 day too late.
     """

@@ -82,8 +82,8 @@ test "clubs that hear a U-turn together share a line, and a pledge that they kne
   news.retract(:hall, :beekeepers)
   news.pass_night(chain_town())
   expect reactions(before, news) == [
-    "  ~ The Anglers and Beekeepers hear that Crake went back on hall.",
-    "  + The Anglers and Beekeepers forgive Crake over Mill Field.",
+    "  ~ The Anglers, Beekeepers and Choristers hear that Crake went back on hall.",
+    "  + The Anglers, Beekeepers and Choristers forgive Crake over Mill Field.",
   ]
 }
 
@@ -117,17 +117,15 @@ test "a second club that hears a pledge along with its U-turn doesn't approve" {
   expect reactions(before, news) == ["  ~ The Dancers hear that you went back on pond."]
 }
 
-// Without the U-turn, all eight clubs have the player caught out on polling day. With it, the
-// Beekeepers still do, and the Anglers, Footballers and Historians never will have: they hear it no
-// later than the band. The Engineers and the Gardeners catch the player out first.
+// Without the U-turn, all eight clubs have the player caught out on polling day. With it, only
+// the Choristers and the Dancers ever will have: the rest hear it no later than the second pledge.
 test "a preview only says that a club forgives if it will have had something to forgive" {
   before = exposed_campaign()
   var after = copy before
   after.play(:retract(:band, :choristers))
   expect preview(before, after).cut('\n').1 == """
-      ~ The Anglers, Choristers, Dancers, Engineers, Footballers, Gardeners and
-        Historians hear that you went back on band.
-      + The Choristers, Dancers, Engineers and Gardeners forgive you over the
-        budget.
+      ~ The Anglers, Beekeepers, Choristers, Dancers, Engineers, Footballers,
+        Gardeners and Historians hear that you went back on band.
+      + The Choristers and Dancers forgive you over the budget.
     """
 }

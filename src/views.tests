@@ -77,7 +77,7 @@ test "a U-turn has a row under its pledge, and the pledge is no longer added up"
   expect news(campaign) == """
     Who has heard          Ang  Bee  Cho  Dan  Eng  Foo  Gar  His
     You    band    50k      9    10   -    !    7    12   8    9
-    You    band    U-turn   9    .    *    8    11   12   12   9
+    You    band    U-turn   9    11   *    7    9    12   10   9
     You    organ   70k      8    12   *    !    9    11   10   8
     Crake  pond    green    *    .    7    9    *    .    .    10
     Crake  hall    mill     8    12   *    *    9    11   10   8

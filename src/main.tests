@@ -249,6 +249,16 @@ test "a U-turn that leaves too much pledged is only heard, and not forgiven" wit
   })
 }
 
+test "the map keeps its numbers, and its key says that a U-turn is quicker" with scenarios {
+  with_game(() => {
+    shown = answer("--seed 0 --easy", "", "map")
+    expect shown.contains("Anglers (21) -----3- Dancers (30)")
+    expect shown.ends_with(
+      "cross it. A U-turn takes one night less. Your move: kiss BABY, or help."
+    )
+  })
+}
+
 test "a U-turn is refused with no meeting left, and the game ends as it would have" with scenarios {
   with_game(() => {
     options = "--seed 0 --easy"

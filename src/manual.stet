@@ -58,10 +58,11 @@ pub fn rules() -> Text {
       """,
     """
       Once a game you may make a U-turn: retract a pledge of yours, by telling a club that has heard
-      it. That takes the day's move and one of your meetings, and the cause stays closed. The U-turn
-      travels just as a pledge does. A club that hears it gives no points for that pledge, and
-      forgives you if the rest now fit. The club that wanted the cause takes off {u_turn_penalty}
-      points as well. A club that hasn't heard may still believe the pledge, or catch it out.
+      it. That takes the day's move and one of your meetings, and the cause stays closed. A U-turn
+      takes one night less than the map shows to cross each line, but never gets to a club before
+      the pledge does. A club that hears it gives no points for that pledge, and forgives you if the
+      rest now fit. The club that wanted the cause takes off {u_turn_penalty} points as well. A club
+      that hasn't heard may still believe the pledge, or catch it out.
       """,
     """
       Every voter votes once, with one club. A club that's level on points splits evenly, and each

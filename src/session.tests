@@ -95,6 +95,12 @@ test "help and rules explain the U-turn" {
   expect text.contains("retract") and text.contains("U-turn")
 }
 
+test "the rules give a U-turn's speed" {
+  text = manual.rules().replace("\n", " ")
+  expect text.contains("A U-turn takes one night less than the map shows")
+  expect not text.contains("just as a pledge does")
+}
+
 test "a mistake or a refused move is explained, and costs no turn" {
   (line, answer) = each(
     ("", "Your move: kiss BABY, or help."),

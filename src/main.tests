@@ -96,9 +96,9 @@ test "the ending singles out no pledge when they all got away" with scenarios {
     (vote, ending) = finish(
       "--seed 0 --easy",
       """
-        kiss dancers, kiss historians, kiss gardeners, promise trout, promise railway, promise museum
-        promise clover, meet beekeepers gardeners, meet footballers gardeners, promise ballroom
-        promise clock
+        map, kiss dancers, kiss historians, kiss gardeners, promise trout, promise railway
+        promise museum, promise clover, meet beekeepers gardeners, meet footballers gardeners
+        promise ballroom, promise clock
         """,
     )
     expect vote == "You 166, Crake 57"
@@ -271,5 +271,103 @@ test "a U-turn is refused with no meeting left, and the game ends as it would ha
     result = finish(options, "{moves}, retract trout anglers, promise ballroom, promise clock")
     expect result.0 == "You 166, Crake 57"
     expect result == finish(options, "{moves}, promise ballroom, promise clock")
+  })
+}
+
+const caught_over_museum = """
+  kiss historians, kiss footballers, kiss anglers, promise museum, promise organ, promise hall
+  promise pageant
+  """
+
+test "try goes by the speed of a U-turn" with scenarios {
+  with_game(() => {
+    expect answer("--seed 20 --easy", caught_over_museum, "try retract museum engineers")
+      == "If only gossip moves after that: you 129 (+32), Crake 160. ~ The Beekeepers, Choristers, "
+        + "Dancers, Engineers, Gardeners and Historians hear that you went back on museum. "
+        + "+ The Beekeepers, Choristers and Engineers forgive you over Goose Green."
+  })
+}
+
+// What a transcript has under this day's heading.
+fn day_of(printed: Str, heading: Str) -> Text {
+  rest = printed.cut_text("=== {heading} === ").1 else panic("the game gets that far")
+  rest.cut_text(" ===").0
+}
+
+test "a U-turn crosses a line marked 2 overnight, and is forgiven by polling day" with scenarios {
+  with_game(() => {
+    options = "--seed 20 --easy"
+    moves = """
+      {caught_over_museum}, retract museum engineers, promise trout, promise clover, promise manure
+      """
+    printed = transcript(options, moves)
+    expect day_of(printed, "Day 9 of 11")
+      .starts_with("~ The Historians hear that you went back on museum.")
+    expect day_of(printed, "Day 9 of 11").contains("You museum U-turn . 11 12 10 * . 11 * You")
+    expect day_of(printed, "Day 11 of 11").starts_with(
+      "~ The Beekeepers and Gardeners hear that you went back on museum. "
+        + "+ The Beekeepers forgive you over Goose Green."
+    )
+    expect day_of(printed, "Polling day").starts_with(
+      "~ The Choristers hear that you went back on museum. "
+        + "+ The Choristers forgive you over Goose Green."
+    )
+    expect finish(options, moves).0 == "You 126, Crake 163"
+  })
+}
+
+// The lines of an ending that come before Crake's entries.
+fn players_entries(ending: Str) -> List<Text> {
+  ending.cut_text("\n  Crake ").0.lines()[1..].map(line => "{line.trim()}")
+}
+
+test "a U-turn on the last day can reach another club in time" with scenarios {
+  with_game(() => {
+    options = "--seed 1 --easy"
+    moves = """
+      kiss dancers, kiss historians, kiss footballers, promise clock, promise trout, promise museum
+      promise pageant, promise ballroom, promise pitch, promise hall, retract pageant anglers
+      """
+    expect day_of(transcript(options, moves), "Polling day").starts_with(
+      "~ The Engineers hear that you went back on pageant. "
+        + "+ The Engineers forgive you over the budget."
+    )
+    (vote, ending) = finish(options, moves)
+    expect vote == "You 60, Crake 195"
+    expect players_entries(ending)
+      == ["You went back on pageant. The Historians hear of it 3 days too late."]
+  })
+}
+
+test "the club that wanted the cause hears sooner too, and takes off its points" with scenarios {
+  with_game(() => {
+    options = "--seed 18 --easy"
+    moves = """
+      kiss gardeners, kiss anglers, kiss footballers, promise band, promise clock, promise orchard
+      promise ballroom, promise pageant, retract band historians, promise pond, promise railway
+      """
+    polling_day = day_of(transcript(options, moves), "Polling day")
+    expect polling_day.starts_with("~ The Anglers and Dancers hear that you went back on band.")
+    expect polling_day.contains("-2 went back on a live band every Saturday Crake +2 kissed Dot")
+    (vote, ending) = finish(options, moves)
+    expect vote == "You 47, Crake 166"
+    expect players_entries(ending) == []
+  })
+}
+
+test "the news, the forecast and the ending go by the speed of a U-turn" with scenarios {
+  with_game(() => {
+    options = "--seed 4 --easy"
+    moves = """
+      kiss beekeepers, kiss footballers, kiss gardeners, promise orchard, promise pitch
+      promise clock, promise lights, promise band, promise clover
+      """
+    told = answer(options, moves, "retract pitch anglers")
+    expect told.contains("You pitch U-turn * 12 * . 12 . 12 . You")
+    expect told.contains("You 80 votes forecast")
+    (vote, ending) = finish(options, "{moves}, retract pitch anglers, promise hall")
+    expect vote == "You 84, Crake 165"
+    expect players_entries(ending)
+      == ["You went back on pitch. The Footballers hear of it 3 days too late."]
   })
 }

@@ -1,4 +1,4 @@
-import ./samples { after_the_babies, exposed_campaign }
+import ./samples { after_the_babies, exposed_campaign, pick_move }
 import ./setup
 
 test "the map shows every link, and fits in 80 columns" (seed: u64) {
@@ -85,4 +85,50 @@ test "a U-turn has a row under its pledge, and the pledge is no longer added up"
     - has heard the U-turn (the row below), and no longer counts the pledge
     """
   expect standing(campaign).lines()[0].ends_with(" 70k of 100k pledged  1 meeting left")
+}
+
+// Reads the printed table after each move of a random game, and then lets the nights pass.
+test "if only gossip moves, each club hears on the day that the news shows" (
+  seed: u64,
+  choices: [u8; 16],
+) {
+  var campaign = after_the_babies(seed)
+  for choice in choices {
+    campaign.play(pick_move(campaign, choice, favors_u_turns: true))
+    shown = news(campaign)
+      .lines()
+      .filter(line => line.starts_with("You ") or line.starts_with("Crake "))
+      .map(row => row.words().map(cell => if cell is "!" | "-" { "*" } else { "{cell}" }))
+    expect shown.map(row => copy row[3..]) == days_by_waiting(campaign)
+    if campaign.stage == :night { campaign.sleep() }
+  }
+}
+
+// Marks each cell of the table on the morning that its club is first seen to know.
+fn days_by_waiting(campaign: Campaign) -> List<List<Text>> {
+  var later = copy campaign.news
+  var rows =
+    who_knows(later.pledges).map(row => row.map(knows => Text(if knows { "*" } else { "." })))
+  while later.today < 12 {
+    later.pass_night(campaign.setup.town)
+    for at, row in who_knows(later.pledges) {
+      for column, knows in row {
+        if knows and rows[at][column] == "." { rows[at][column] = "{later.today}" }
+      }
+    }
+  }
+
+  rows
+}
+
+fn who_knows(pledges: [Pledge]) -> List<List<Bool>> {
+  var rows = List<List<Bool>>()
+  for pledge in pledges.sorted_by(pledge => Int(pledge.candidate)) {
+    rows.push(Club.all.map(club => pledge.is_known_to(club)))
+    if pledge.is_retracted() {
+      rows.push(Club.all.map(club => pledge.u_turn.is_known_to(club)))
+    }
+  }
+
+  rows
 }

@@ -1,7 +1,9 @@
 // Whose turn it is, and what they may do. Both candidates move through `Campaign.play`.
 import ./causes { Project }
 import ./count { Count, count_votes }
-import ./news { Candidate, News, Pledge, gossip_goes_on, is_on_time, is_retraction, is_shared }
+import ./news {
+  Candidate, News, Pledge, gossip_goes_on, is_on_time, is_retraction, is_shared, is_u_turn_on_time,
+}
 import ./opinion { Kiss }
 import ./setup { Setup }
 import ./town { Club }
@@ -71,6 +73,7 @@ pub type Campaign {
   // Whatever the moves, gossip is never held up.
   claim every pledge in @news.pledges { is_on_time(pledge.word, @setup.town, @news.today) }
   claim every pledge in @news.pledges { is_on_time(pledge.u_turn, @setup.town, @news.today) }
+  claim every pledge in @news.pledges { is_u_turn_on_time(pledge, @setup.town, @news.today) }
 
   // No club hears of a U-turn before the pledge.
   claim every pledge in @news.pledges { is_heard_in_order(pledge) }

@@ -160,6 +160,22 @@ pub fn Pledge.stands_with(self, club: Club) -> Bool {
   @is_known_to(club) and not @u_turn.is_known_to(club)
 }
 
+// A club that had already heard the pledge has waited a night less for a neighbor's word of the
+// U-turn. Gossip only moves by night, so it always takes at least one.
+pub spec fn is_u_turn_on_time(pledge: Pledge, town: Town, today: Int) -> Bool {
+  every source: Club {
+    every club: Club {
+      if pledge.u_turn.heard_on(source) is some(day)
+          and gossip_nights(town.voters, source, club) is some(nights) {
+        due = day + max(nights - 1, 1)
+        if due <= today and pledge.heard_on(club) is some(pledged) and pledged < due {
+          pledge.u_turn.heard_on(club) is some(heard) and heard <= due
+        }
+      }
+    }
+  }
+}
+
 // It's still the same pledge, retracted only if it was before, and no club has forgotten anything.
 spec fn is_passed_on(before: Pledge, after: Pledge) -> Bool {
   after.candidate == before.candidate

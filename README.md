@@ -31,9 +31,10 @@ So tell the truth early, save the rest for late and far away, and keep a meeting
 does the same. At the end, the count gives each club's reasons, and you learn what came out
 too late.
 
-A U-turn starts at a club that has heard the pledge, and travels as a pledge does. A club that hears
-it stops counting that pledge, and forgives you if the rest fit. The club that wanted the cause
-takes off 2 points, if it hears in time. Crake can make one too, except with `--easy`.
+A U-turn starts at a club that has heard the pledge. It crosses each line of the map in one night
+less than a pledge does, but never gets to a club before its pledge. A club that hears it stops
+counting that pledge, and forgives you if the rest fit. The club that wanted the cause takes off
+2 points, if it hears in time. Crake can make one too, except with `--easy`.
 
 ## What's proved
 
@@ -51,9 +52,10 @@ Each of these holds for any town and any moves, provided that the game doesn't p
   cause that it wanted.
 - **News.** A new pledge or U-turn is known to one club. At a meeting, just those two clubs learn,
   and each learns all that the other knew. Otherwise a club hears on the first morning that gossip
-  is due from a club that shares a member with it, never earlier or later. That takes four nights
-  with one shared member, three with two, and two with three. No club hears of a U-turn before its
-  pledge.
+  is due from a club that shares a member with it, never earlier or later. A pledge takes four
+  nights with one shared member, three with two, and two with three. A U-turn takes three, two and
+  one, or a night more if the club hasn't heard the pledge by then. No club hears of a U-turn before
+  its pledge.
 - **Moves.** Each candidate makes one move a day, Crake first, until polling day. A move is refused
   just when the rules forbid it, and one that's allowed does what it says, to the credit of whoever
   made it. No baby is kissed twice, nothing is promised while one is left, and no cause is promised
@@ -80,8 +82,9 @@ Each of these holds for any town and any moves, provided that the game doesn't p
 
 - The step from those answers to the screen: that the printed reasons add up to each club's printed
   vote, that the ending prints its list in order with the right club and delay, who is said to hear,
-  find or forgive, the map, the pages and all the other text. The votes and the endings of random
-  whole elections, with U-turns, are also compared with a separate model of the rules.
+  find or forgive, that the news table shows the day on which each club will hear, the map, the
+  pages and all the other text. The votes and the endings of random whole elections, with U-turns,
+  are also compared with a separate model of the rules.
 - That a typed line is read as the right move, that the game then makes that move and the one that
   Crake picks, and the exit codes.
 - The sizes of the budget, the allowance of meetings and the campaign. The proofs take those three

@@ -43,13 +43,12 @@ Each of these holds for any town and any moves, provided that the game doesn't p
 
 - **Conflicts.** Pledges conflict exactly when they need more than the budget, or one plot twice.
   There's one conflict for each resource that's overdrawn, with all of its pledges and no others.
-- **Opinions.** A club goes by just the pledges that it has heard, less those that it has heard a
-  U-turn on. It only holds a contradiction against a candidate if it goes by every pledge in it. A
-  candidate who could keep everything is never caught, unless the club still goes by a pledge that
-  they've retracted. One whose pledges conflict in what a club goes by always is. It believes just
-  the pledges that it goes by and hasn't caught out. Its points come from those, from its own baby's
-  kiss, from one penalty for each resource, and from one for a U-turn that it has heard of on a
-  cause that it wanted.
+- **Opinions.** A club counts a pledge from when it hears it until it hears of a U-turn on it. It
+  catches a candidate out exactly when the pledges that it counts conflict, and it believes those
+  that aren't in a conflict. So a candidate who could keep everything is never caught, unless the
+  club still counts a pledge that they've retracted. A candidate gains points for the pledges that
+  the club believes and likes, and for kissing its baby. They lose 2 for each resource that it finds
+  overdrawn, and 2 once it hears of a U-turn on a cause that it wanted. Nothing else counts.
 - **News.** A new pledge or U-turn is known to one club. At a meeting, just those two clubs learn,
   and each learns all that the other knew. Otherwise a club hears on the first morning that gossip
   is due from a club that shares a member with it, never earlier or later. A pledge takes four
@@ -66,27 +65,28 @@ Each of these holds for any town and any moves, provided that the game doesn't p
 - **The forecast and the result.** The forecast counts the news as it will be on polling day if only
   gossip moves, and no night changes it. The declaration is written from the count of the news as it
   really stands on polling day, and names the candidate with more votes.
-- **Crake.** He only picks legal moves, and with `--easy` never a U-turn. He only makes a pledge
-  that gossip will leave caught out on polling day if that's true of every pledge that's open to
-  him. He never calls a meeting that exposes him and not you, counting what gossip alone wouldn't
-  have left caught out on polling day. Of the moves that this leaves, he picks one that he rates
-  highest. With `--easy`, that rating is his majority in the forecast, less 15 for a meeting before
-  the last day. His rating without `--easy` is only tested.
-- **The ending.** It's given the news of polling day. The list that it's written from has every
-  pledge that got away, and no other: each one whose budget or plot its candidate overdrew, leaving
-  out a retracted pledge, and that no club has caught out. The search for who smells a rat finds the
-  first day and the first club, and the search for when a U-turn reaches a club finds the first day.
-  Which U-turns get an entry is only tested.
+- **Crake.** He only picks legal moves, and with `--easy` never a U-turn. He won't make a pledge
+  that gossip will leave caught out on polling day, unless that's true of every pledge left. He
+  never calls a meeting that exposes him and not you. A meeting exposes a candidate if it leaves a
+  club with a pledge of theirs caught out on polling day, and gossip alone wouldn't have. Of the
+  other moves, he picks one that he rates highest. With `--easy`, that rating is his majority in the
+  forecast, less 15 for a meeting before the last day. His rating without `--easy` is only tested.
+- **The ending.** It's written from a list of just the pledges that got away on polling day. A
+  pledge got away if its candidate overdrew its budget or plot, not counting a retracted pledge, and
+  no club has caught it out. Being caught out along with a retracted pledge still counts, so the
+  ending can leave out a contradiction that no club heard in full. The searches for who first smells
+  a rat and when, and for when a U-turn reaches a club, give the right answers. Which U-turns get an
+  entry is only tested.
 
 ## What's only tested
 
 - The step from those answers to the screen: that the printed reasons add up to each club's printed
-  vote, that the ending prints its list in order with the right club and delay, who is said to hear,
-  find or forgive, that the news table shows the day on which each club will hear, the map, the
-  pages and all the other text. The votes and the endings of random whole elections, with U-turns,
-  are also compared with a separate model of the rules.
+  vote, the totals in the declaration, that the ending prints its list in order with the right club
+  and delay, who is said to hear, find or forgive, that the news table shows the day on which each
+  club will hear, the map, the pages and all the other text. The votes and the endings of random
+  whole elections, with U-turns, are also compared with a separate model of the rules.
 - That a typed line is read as the right move, that the game then makes that move and the one that
-  Crake picks, and the exit codes.
+  Crake picks, that `--easy` chooses the easy Crake, and the exit codes.
 - The sizes of the budget, the allowance of meetings and the campaign. The proofs take those three
   numbers from the code, so they wouldn't notice a wrong one.
 - That an invented town is connected and can't tie, that nobody can stay honest in it, and that

@@ -40,3 +40,36 @@ NOTES.md allows each of these, but a player could be misled. Commas separate the
    dancers, promise hives. The ending says "Crake promised Goose Green for pond and pitch. The
    Choristers are the first to smell a rat, 1 day too late." By then they've heard just one of the
    two, and his retracted railway.
+
+## 2027-01-09, at 717f5ab: no bug found
+
+### What I tried
+The review above checked the rules. This one looked at Crake's choices, the towns and the terminal.
+
+- **Crake.** A throwaway model rated all his moves in 4,000 games, half with `--easy`, against four
+  kinds of player. Each of his 44,000 moves was the best rated, or level with it, of those that rule
+  6 of NOTES.md leaves him. The forecasts and totals agreed too, and the prompt offered a U-turn just
+  when one was legal. His slowest answer took 0.11 seconds.
+- **Every town that the game can pick by itself,** seeds 0 to 99,999, each played to the count with
+  `--easy`. None panicked, hung or tied. The printed reasons, leads and totals added up, a point was
+  worth a twentieth of a club, and no line was wider than 80 columns. In 200 new towns, the printed
+  number brought back the same town.
+- **A terminal.** Ctrl-D on an empty line and half way through one, Ctrl-C, a hang-up, stopping and
+  resuming, typing ahead, non-blocking input, and a game left waiting for 11 minutes.
+- **Broken streams.** Input that's closed, write-only or a folder exits with 2. Output that's closed
+  or full exits with 101, and says why. A line of 1 GB did no harm.
+- **Every shortening** of each club, baby and cause does what the whole name does, or is refused if
+  it fits two.
+
+### For the owner to decide
+The three above still stand. NOTES.md allows this one too.
+
+4. **Crake can give up a sure win on the last day.** By rule 6 he won't make a pledge that gossip
+   will expose while he has one that it won't, even when only the exposed one wins. By the model,
+   that cost him 9 of 500 games against a player who plans ahead as he does, and none of the 1,500
+   against weaker players. It only ever helps the player.
+
+   `--seed 5096`: kiss footballers, kiss anglers, kiss gardeners, promise hives, promise band,
+   promise manure, promise lights, promise pond, retract lights footballers, promise pageant, meet
+   anglers choristers. On day 11 he promises the organ, and that meeting beats him 123 to 120. By
+   the model, the pitch would have won by at least 13 votes, whatever the reply.

@@ -371,3 +371,69 @@ test "the news, the forecast and the ending go by the speed of a U-turn" with sc
       == ["You went back on pitch. The Footballers hear of it 3 days too late."]
   })
 }
+
+test "a club that has only heard a clash with a retracted pledge doesn't smell the rat"
+    with scenarios {
+  with_game(() => {
+    (vote, ending) = finish(
+      "--seed 2306",
+      """
+        kiss historians, kiss footballers, kiss gardeners, promise clover, promise pageant
+        promise orchard, retract orchard gardeners, promise ballroom, promise trout
+        meet choristers dancers, promise hives
+        """,
+    )
+    expect vote == "You 67, Crake 166"
+    expect ending == """
+      After the polls close, the gossip goes on.
+        Crake promised Goose Green for pond and pitch. The Footballers are the first
+        to smell a rat, 1 day too late.
+      """
+  })
+}
+
+test "the delay runs until a club has heard enough of the listed pledges" with scenarios {
+  with_game(() => {
+    (vote, ending) = finish(
+      "--seed 3205 --easy",
+      """
+        kiss dancers, kiss gardeners, kiss historians, promise pond, promise trout, promise museum
+        promise clock, promise lights, retract clock footballers, promise manure, promise hall
+        """,
+    )
+    expect vote == "You 85, Crake 174"
+    expect ending == """
+      After the polls close, the gossip goes on.
+        You promised 140k of a 100k budget for trout, lights and manure. The Anglers
+        are the first to smell a rat, 2 days too late.
+        Crake promised 130k of a 100k budget for organ and band. The Anglers are the
+        first to smell a rat, 1 day too late.
+        Crake promised Mill Field for railway and ballroom. The Dancers are the first
+        to smell a rat, 1 day too late.
+        Crake promised Goose Green for orchard and pitch. The Anglers are the first
+        to smell a rat, 1 day too late.
+      """
+  })
+}
+
+test "a retracted pledge doesn't help a club to find the one that got away" with scenarios {
+  with_game(() => {
+    (vote, ending) = finish(
+      "--seed 2762 --easy",
+      """
+        kiss footballers, kiss choristers, kiss dancers, promise hives, promise railway
+        promise clover, promise manure, promise trout, meet engineers footballers, promise clock
+        retract trout beekeepers
+        """,
+    )
+    expect vote == "You 71, Crake 168"
+    expect ending == """
+      After the polls close, the gossip goes on.
+        You promised 140k of a 100k budget for clover, manure and clock, and got away
+        with clock. The Engineers are the first to smell a rat, 1 day too late.
+        You went back on trout. The Anglers hear of it 1 day too late.
+        Crake promised Mill Field for orchard and ballroom. The Engineers are the
+        first to smell a rat, 1 day too late.
+      """
+  })
+}

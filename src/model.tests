@@ -1,7 +1,8 @@
 // Works a whole election out again from the rules as they're told to the player. It reads the
 // invented town and the list of moves, and calls none of the game's own rules.
+import random
 import ./campaign { Campaign, Move }
-import ./causes { Cause, Plot }
+import ./causes { Cause, Plot, Resource }
 import ./news { Candidate }
 import ./results
 import ./samples { pick_move, play_out }
@@ -173,7 +174,7 @@ fn ending(invented: Setup, turns: [Turn]) -> Text {
       if not is_too_much(made) { continue }
       got_away = made.filter(promise => Club.all.all(club => day_caught(promise, ever, club) > 12))
       catches = got_away.flat_map(promise => {
-        Club.all.map(club => (day_caught(promise, ever, club), club.title))
+        Club.all.map(club => (day_caught(promise, made, club), club.title))
       })
 
       (day, finders) = catches.min() else continue
@@ -199,10 +200,14 @@ fn ending(invented: Setup, turns: [Turn]) -> Text {
 }
 
 // Has the game itself play to polling day, with each choice picking one of the legal moves.
-fn played(invented: Setup, choices: [u8; 22], favors_u_turns: Bool) -> (Campaign, List<Turn>) {
+fn played(
+  invented: Setup,
+  choices: [u8; 22],
+  pick: fn(Campaign, u8) -> Move,
+) -> (Campaign, List<Turn>) {
   var campaign = Campaign(invented), turns = List<Turn>()
   play_out(edit campaign, now => {
-    move = pick_move(now, choices[turns.size], favors_u_turns)
+    move = pick(now, choices[turns.size])
     candidate: Candidate = if turns.size % 2 == 0 { :rival } else { :player }
     turns.push(Turn { day: 1 + turns.size / 2, candidate, move })
     move
@@ -213,7 +218,9 @@ fn played(invented: Setup, choices: [u8; 22], favors_u_turns: Bool) -> (Campaign
 
 test "every club's vote is the model's" (seed: u64, choices: [u8; 22]) {
   invented = setup.invent(seed)
-  (campaign, turns) = played(invented, choices, each(false, true))
+  favors_u_turns = each(false, true)
+  (campaign, turns) =
+    played(invented, choices, (now, choice) => pick_move(now, choice, favors_u_turns))
   count = campaign.forecast()
   for club, lead in leads(invented, turns) {
     members = invented.town.voters.filter(voter => voter.home == club)
@@ -225,7 +232,39 @@ test "every club's vote is the model's" (seed: u64, choices: [u8; 22]) {
 
 test "the ending is the model's" (seed: u64, choices: [u8; 22]) {
   invented = setup.invent(seed)
-  (campaign, turns) = played(invented, choices, each(false, true))
+  favors_u_turns = each(false, true)
+  (campaign, turns) =
+    played(invented, choices, (now, choice) => pick_move(now, choice, favors_u_turns))
+  printed = results.aftermath(invented.town, campaign.news)
+  expect printed.replace("\n  ", " ") == ending(invented, turns)
+}
+
+// Has one candidate pledge a resource early and then again at the last, with a U-turn on it among
+// those last moves, so that the U-turn is still spreading at the polls. Few random games do that.
+fn pick_tangled_move(now: Campaign, choice: u8, schemer: Candidate, resource: Resource) -> Move {
+  is_schemers = now.stage == :turn(schemer)
+  is_late = is_schemers and now.day() >= 9
+  moves = now.legal_moves()
+  wanted = moves.filter(move => match move {
+    :kiss(_) => true
+    :promise(project) => (now.setup.cause(project).resource() == resource)
+      == (is_late or (is_schemers and now.day() == 5))
+    :retract(project, _) => is_late and now.setup.cause(project).resource() == resource
+    :meet(_, _) => now.meetings_left(schemer) > 1 and not is_late and now.day() == 7
+  })
+
+  if wanted.is_empty() { return moves[Int(choice) % moves.size] }
+  wanted[Int(choice) % wanted.size]
+}
+
+test "the ending is the model's when a late U-turn is tangled up with other pledges" (seed: u64) {
+  invented = setup.invent(seed)
+  schemer = each(Candidate.all)
+  resource = each(Resource.treasury, :plot(:mill), :plot(:green))
+  var rng = random.new(seed), choices = [u8(0); 22]
+  for edit choice in choices { choice = u8(rng.below(256)) }
+  (campaign, turns) =
+    played(invented, choices, (now, choice) => pick_tangled_move(now, choice, schemer, resource))
   printed = results.aftermath(invented.town, campaign.news)
   expect printed.replace("\n  ", " ") == ending(invented, turns)
 }

@@ -1,9 +1,9 @@
 // Explains a count, and what comes out after it.
 import ./campaign { Campaign, polling_day }
-import ./causes { Cause, Conflict, conflicts_among, is_in_conflict }
+import ./causes { Cause, Conflict, conflicts_among, is_in_conflict, overdraws }
 import ./count { ClubVote, Count }
 import ./news { Candidate, News, Pledge }
-import ./opinion { contradiction_penalty, has_caught, kiss_points, opinion_of, u_turn_points }
+import ./opinion { contradiction_penalty, has_caught, has_heard, kiss_points, opinion_of, u_turn_points }
 import ./town { Club, Town }
 import ./words
 
@@ -165,7 +165,7 @@ pub fn aftermath(town: Town, news: News) -> Text {
         promise.add(", and got away with {words.cause_names(getaway.uncaught)}")
       }
 
-      (day, club) = first_to_catch(town, news, candidate, getaway.uncaught)
+      (day, club) = first_to_catch(town, news, candidate, getaway)
       discovery = "The {club.title} are the first to smell a rat, {too_late(day)}."
       lines.push(words.wrapped("{promise}. {discovery}", "  "))
     }
@@ -207,6 +207,12 @@ fn day_u_turn_arrives(town: Town, at_the_polls: News, at: Size, club: Club) -> S
   news.today
 }
 
+// Whether the club has heard enough of the conflict's own pledges to overdraw its resource.
+spec fn has_heard_enough(news: News, club: Club, candidate: Candidate, conflict: Conflict) -> Bool {
+  heard = conflict.causes.filter(cause => has_heard(news, club, candidate, cause))
+  overdraws(heard, conflict.resource)
+}
+
 spec fn catches_any(news: News, club: Club, candidate: Candidate, causes: [Cause]) -> Bool {
   any cause in causes { is_in_conflict(cause, news.heard_by(club, candidate)) }
 }
@@ -216,22 +222,25 @@ fn first_to_catch(
   town: Town,
   at_the_polls: News,
   candidate: Candidate,
-  causes: [Cause],
+  getaway: Getaway,
 ) -> (Size, Club) {
   spec day = result.0
   spec finder = result.1
   claim day >= at_the_polls.today
-  claim catches_any(at_the_polls.on_morning(town, day), finder, candidate, causes)
+
+  // No club is credited with a contradiction that it hasn't heard.
+  claim has_heard_enough(at_the_polls.on_morning(town, day), finder, candidate, getaway.conflict)
+  claim catches_any(at_the_polls.on_morning(town, day), finder, candidate, getaway.uncaught)
 
   // No club catches one on an earlier day, or on that day and earlier in the alphabet.
   claim every earlier in at_the_polls.today..day {
     every club: Club {
-      not catches_any(at_the_polls.on_morning(town, earlier), club, candidate, causes)
+      not catches_any(at_the_polls.on_morning(town, earlier), club, candidate, getaway.uncaught)
     }
   }
 
   claim every club in Club.all[..Int(finder)] {
-    not catches_any(at_the_polls.on_morning(town, day), club, candidate, causes)
+    not catches_any(at_the_polls.on_morning(town, day), club, candidate, getaway.uncaught)
   }
 
   var news = copy at_the_polls
@@ -239,12 +248,12 @@ fn first_to_catch(
     invariant news.today >= at_the_polls.today and news == at_the_polls.on_morning(town, news.today)
     invariant every earlier in at_the_polls.today..news.today {
       every club: Club {
-        not catches_any(at_the_polls.on_morning(town, earlier), club, candidate, causes)
+        not catches_any(at_the_polls.on_morning(town, earlier), club, candidate, getaway.uncaught)
       }
     }
 
     for club in Club.all {
-      if causes.any(cause => has_caught(news, club, candidate, cause)) { return (news.today, club) }
+      if getaway.uncaught.any(cause => has_caught(news, club, candidate, cause)) { return (news.today, club) }
     }
 
     news.pass_night(town)

@@ -22,6 +22,8 @@
    pledge is no longer one of its candidate's: it isn't listed or added up, and can't get away.
 8. A club acts on a U-turn only once it has heard of it, and never hears of it before the pledge.
 9. If only gossip moves, each club hears on the day that the news table shows.
+10. The club named in the ending's entry for a resource has, on the day given, heard enough of the
+    listed pledges to overdraw it.
 
 ## Other rules
 - Crake moves first each day, and the player has the last word. Both see everything.
@@ -49,9 +51,10 @@
   ending say that every contradiction came out before the vote.
 - An entry lists all the pledges of its resource. If only some got away, it adds "and got away with"
   and those, in the order they were made.
-- An entry's club and delay are those of the first club to catch out any of its pledges that got
-  away, as gossip goes on, even if it takes a retracted pledge to do so. A tie goes to the first
-  club in the alphabet.
+- An entry's club and delay are those of the first club, as gossip goes on, to have heard enough of
+  its listed pledges to overdraw the resource, at least one of which got away. A retracted pledge
+  doesn't count, whether or not the club has heard of the U-turn. A tie goes to the first club in
+  the alphabet.
 - A mistyped or refused move costs no turn.
 - `quit`, or the end of the input, ends the game with no count and exit code 0. A bad option or
   unreadable input exits with 2.

@@ -3,7 +3,9 @@ import ./campaign { Campaign, polling_day }
 import ./causes { Cause, Conflict, conflicts_among, is_in_conflict, overdraws }
 import ./count { ClubVote, Count }
 import ./news { Candidate, News, Pledge }
-import ./opinion { contradiction_penalty, has_caught, has_heard, kiss_points, opinion_of, u_turn_points }
+import ./opinion {
+  contradiction_penalty, has_caught, has_heard, kiss_points, opinion_of, u_turn_points,
+}
 import ./town { Club, Town }
 import ./words
 
@@ -213,8 +215,24 @@ spec fn has_heard_enough(news: News, club: Club, candidate: Candidate, conflict:
   overdraws(heard, conflict.resource)
 }
 
-spec fn catches_any(news: News, club: Club, candidate: Candidate, causes: [Cause]) -> Bool {
-  any cause in causes { is_in_conflict(cause, news.heard_by(club, candidate)) }
+fn knows_of(news: News, club: Club, candidate: Candidate, conflict: Conflict) -> Bool {
+  claim result == has_heard_enough(news, club, candidate, conflict)
+
+  found = conflicts_among(heard_among(conflict.causes, news, club, candidate))
+  found.map(other => other.resource).has(conflict.resource)
+}
+
+fn heard_among(causes: [Cause], news: News, club: Club, candidate: Candidate) -> List<Cause> {
+  claim result == causes.filter(cause => has_heard(news, club, candidate, cause))
+
+  heard = news.heard_by(club, candidate)
+  prove every cause: Cause { heard.has(cause) == has_heard(news, club, candidate, cause) }
+  causes.filter(cause => heard.has(cause))
+}
+
+spec fn uncovers(news: News, club: Club, candidate: Candidate, getaway: Getaway) -> Bool {
+  has_heard_enough(news, club, candidate, getaway.conflict)
+    and any cause in getaway.uncaught { has_heard(news, club, candidate, cause) }
 }
 
 // This ends because gossip reaches every club of an invented town.
@@ -230,17 +248,17 @@ fn first_to_catch(
 
   // No club is credited with a contradiction that it hasn't heard.
   claim has_heard_enough(at_the_polls.on_morning(town, day), finder, candidate, getaway.conflict)
-  claim catches_any(at_the_polls.on_morning(town, day), finder, candidate, getaway.uncaught)
+  claim uncovers(at_the_polls.on_morning(town, day), finder, candidate, getaway)
 
-  // No club catches one on an earlier day, or on that day and earlier in the alphabet.
+  // No club uncovers it on an earlier day, or on that day and earlier in the alphabet.
   claim every earlier in at_the_polls.today..day {
     every club: Club {
-      not catches_any(at_the_polls.on_morning(town, earlier), club, candidate, getaway.uncaught)
+      not uncovers(at_the_polls.on_morning(town, earlier), club, candidate, getaway)
     }
   }
 
   claim every club in Club.all[..Int(finder)] {
-    not catches_any(at_the_polls.on_morning(town, day), club, candidate, getaway.uncaught)
+    not uncovers(at_the_polls.on_morning(town, day), club, candidate, getaway)
   }
 
   var news = copy at_the_polls
@@ -248,12 +266,15 @@ fn first_to_catch(
     invariant news.today >= at_the_polls.today and news == at_the_polls.on_morning(town, news.today)
     invariant every earlier in at_the_polls.today..news.today {
       every club: Club {
-        not catches_any(at_the_polls.on_morning(town, earlier), club, candidate, getaway.uncaught)
+        not uncovers(at_the_polls.on_morning(town, earlier), club, candidate, getaway)
       }
     }
 
     for club in Club.all {
-      if getaway.uncaught.any(cause => has_caught(news, club, candidate, cause)) { return (news.today, club) }
+      if knows_of(news, club, candidate, getaway.conflict)
+          and not heard_among(getaway.uncaught, news, club, candidate).is_empty() {
+        return (news.today, club)
+      }
     }
 
     news.pass_night(town)

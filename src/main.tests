@@ -437,3 +437,61 @@ test "a retracted pledge doesn't help a club to find the one that got away" with
       """
   })
 }
+
+test "the ending tells of a contradiction that only came out along with a retracted pledge"
+    with scenarios {
+  with_game(() => {
+    (vote, ending) = finish(
+      "--seed 1587 --easy",
+      """
+        kiss dancers, kiss beekeepers, kiss historians, promise band, promise railway, promise hall
+        promise clock, meet historians anglers, promise orchard, retract hall engineers
+        promise hives
+        """,
+    )
+    expect vote == "You 131, Crake 100"
+    expect ending == """
+      After the polls close, the gossip goes on.
+        You promised Goose Green for orchard and hives, but only the clash with hall
+        came out. The Beekeepers are the first to learn the truth, 2 days too late.
+      """
+  })
+}
+
+test "an overdrawn budget that no club has heard in full comes before the U-turn's entry"
+    with scenarios {
+  with_game(() => {
+    (vote, ending) = finish(
+      "--seed 1185 --easy",
+      """
+        kiss beekeepers, kiss gardeners, kiss historians, promise pond, promise museum
+        promise pageant, promise lights, promise trout, meet engineers footballers
+        retract pageant anglers, promise clock
+        """,
+    )
+    expect vote == "You 110, Crake 119"
+    expect ending == """
+      After the polls close, the gossip goes on.
+        You promised 140k of a 100k budget for lights, trout and clock, but only the
+        clash with pageant came out. The Engineers are the first to learn the truth,
+        3 days too late.
+        You went back on pageant. The Historians hear of it 1 day too late.
+      """
+  })
+}
+
+test "there's no entry if nothing got away and a club has heard enough to overdraw the budget"
+    with scenarios {
+  with_game(() => {
+    (vote, ending) = finish(
+      "--seed 1407 --easy",
+      """
+        kiss gardeners, kiss historians, kiss footballers, promise clock, promise railway
+        promise organ, retract clock historians, promise hall, promise orchard, promise clover
+        promise manure
+        """,
+    )
+    expect vote == "You 75, Crake 156"
+    expect ending == "Every contradiction came out before the vote."
+  })
+}

@@ -173,16 +173,23 @@ fn ending(invented: Setup, turns: [Turn]) -> Text {
       made = ever.filter(promise => promise.dropped.is_empty())
       if not is_too_much(made) { continue }
       got_away = made.filter(promise => Club.all.all(club => day_caught(promise, ever, club) > 12))
-      catches = got_away.flat_map(promise => {
+      catches = (if got_away.is_empty() { made } else { got_away }).flat_map(promise => {
         Club.all.map(club => (day_caught(promise, made, club), club.title))
       })
 
-      (day, finders) = catches.min() else continue
+      (day, finders) = catches.min() else panic("there are pledges to catch")
+      if got_away.is_empty() and day <= 12 { continue }
       what = if plot is some(land) { "{land.title}" } else { "{spent_on(made)}k of a 100k budget" }
       entries.add(" {who} promised {what} for {names_of(made)}")
-      if got_away.size < made.size { entries.add(", and got away with {names_of(got_away)}") }
       delay = if day == 13 { "1 day" } else { "{day - 12} days" }
-      entries.add(". The {finders} are the first to smell a rat, {delay} too late.")
+      if got_away.is_empty() {
+        retracted = ever.filter(promise => not promise.dropped.is_empty())
+        entries.add(", but only the clash with {names_of(retracted)} came out.")
+        entries.add(" The {finders} are the first to learn the truth, {delay} too late.")
+      } else {
+        if got_away.size < made.size { entries.add(", and got away with {names_of(got_away)}") }
+        entries.add(". The {finders} are the first to smell a rat, {delay} too late.")
+      }
     }
 
     for at, turn in turns {

@@ -159,6 +159,15 @@ fn is_quietly_dropped(pledge: Pledge) -> Bool {
 // Says which pledges and U-turns got away, given the news on polling day, and when they'll come
 // out.
 pub fn aftermath(town: Town, news: News) -> Text {
+  // It never says that everything came out while there's a contradiction that no club knows of.
+  claim if result == "Every contradiction came out before the vote." {
+    every candidate: Candidate {
+      every conflict in conflicts_among(news.platform(candidate)) {
+        any club: Club { has_heard_enough(news, club, candidate, conflict) }
+      }
+    }
+  }
+
   var lines = List<Text>()
   for candidate in Candidate.all {
     for getaway in getaways(news, candidate) {

@@ -24,6 +24,8 @@
 9. If only gossip moves, each club hears on the day that the news table shows.
 10. The club named in the ending's entry for a resource has, on the day given, heard enough of the
     listed pledges to overdraw it.
+11. The ending never says that every contradiction came out while a candidate's unretracted pledges
+    overdraw a resource and no club has heard enough of them to know it.
 
 ## Other rules
 - Crake moves first each day, and the player has the last word. Both see everything.
@@ -46,15 +48,18 @@
 - A town has an odd number of voters and nobody abstains, so there's never a tie.
 - The ending has an entry for each candidate and resource with a pledge that got away: the player's
   before Crake's, each in the order budget, Mill Field, Goose Green.
+- An overdrawn resource with no pledge that got away has an entry in that same place, just if no club
+  has heard enough of its unretracted pledges by polling day to overdraw it. That entry adds "but
+  only the clash with" and the retracted pledge, and its club is the first to "learn the truth".
 - A U-turn that hasn't reached the club that wanted the cause by polling day is an entry too, after
-  its candidate's others, with how late that club hears. Only with no entry of either kind does the
+  its candidate's others, with how late that club hears. Only with no entry of any kind does the
   ending say that every contradiction came out before the vote.
 - An entry lists all the pledges of its resource. If only some got away, it adds "and got away with"
   and those, in the order they were made.
 - An entry's club and delay are those of the first club, as gossip goes on, to have heard enough of
-  its listed pledges to overdraw the resource, at least one of which got away. A retracted pledge
-  doesn't count, whether or not the club has heard of the U-turn. A tie goes to the first club in
-  the alphabet.
+  its listed pledges to overdraw the resource, including one that got away if any did. A retracted
+  pledge doesn't count, whether or not the club has heard of the U-turn. A tie goes to the first
+  club in the alphabet.
 - A mistyped or refused move costs no turn.
 - `quit`, or the end of the input, ends the game with no count and exit code 0. A bad option or
   unreadable input exits with 2.

@@ -149,7 +149,7 @@ test "a pledge that was caught and then forgiven can still get away" {
   news.retract(:pond, :anglers)
   while news.today < polling_day { news.pass_night(chain_town()) }
   news.announce(:player, cause(:railway, :land(:mill)))
-  expect getaways(news, :player).map(getaway => words.cause_names(getaway.uncaught))
+  expect secrets(news, :player).map(secret => words.cause_names(secret.uncaught))
     == ["hives and railway"]
 }
 

@@ -495,3 +495,17 @@ test "there's no entry if nothing got away and a club has heard enough to overdr
     expect ending == "Every contradiction came out before the vote."
   })
 }
+
+test "the map's key says that a U-turn waits for its pledge, as this one does" with scenarios {
+  with_game(() => {
+    options = "--seed 1683 --easy"
+    moves = """
+      kiss engineers, kiss dancers, kiss historians, promise hives, promise pageant, promise manure
+      promise pond, promise organ, retract organ gardeners
+      """
+    expect day_of(transcript(options, moves), "Day 10 of 11")
+      .contains("You organ U-turn . . . . . 12 * 11 ")
+    expect answer(options, moves, "map")
+      .contains("A U-turn takes one night less, but never arrives before its pledge. Your move:")
+  })
+}

@@ -101,6 +101,21 @@ test "the rules give a U-turn's speed" {
   expect not text.contains("just as a pledge does")
 }
 
+test "wherever the game says that a U-turn is quicker, it says that it waits for its pledge" {
+  var (session, opening) = start(1, :hasty)
+  session.campaign = exposed_campaign()
+  var texts: List<Text> = [opening, session.respond("retract band choristers")]
+  for page in Page.all { texts.push(session.respond(page.name)) }
+  sentences = texts.flat_map(text => text.replace("\n", " ").split('.').map(part => "{part}"))
+  speeds = sentences.filter(sentence => sentence.contains("night less"))
+  expect not speeds.is_empty()
+  for sentence in speeds {
+    expect sentence.contains("but never")
+      and sentence.contains("before")
+      and sentence.contains("pledge")
+  }
+}
+
 test "a mistake or a refused move is explained, and costs no turn" {
   (line, answer) = each(
     ("", "Your move: kiss BABY, or help."),

@@ -254,7 +254,8 @@ test "the map keeps its numbers, and its key says that a U-turn is quicker" with
     shown = answer("--seed 0 --easy", "", "map")
     expect shown.contains("Anglers (21) -----3- Dancers (30)")
     expect shown.ends_with(
-      "cross it. A U-turn takes one night less. Your move: kiss BABY, or help."
+      "cross it. A U-turn takes one night less, but never arrives before its pledge. "
+        + "Your move: kiss BABY, or help."
     )
   })
 }

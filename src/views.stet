@@ -28,7 +28,8 @@ pub fn map(setup: Setup) -> Text {
     {map_row(setup, bottom)}
 
     (n) is a club's votes. Joined clubs share members, and the number on the line is
-    how many nights gossip takes to cross it. A U-turn takes one night less.
+    how many nights gossip takes to cross it. A U-turn takes one night less, but
+    never arrives before its pledge.
     """
 }
 

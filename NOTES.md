@@ -1,10 +1,7 @@
 # Notes
 
 ## Open questions
-- What should happen when a U-turn would overtake its pledge? At one night less a line, it can be due
-  at a club that hasn't heard the pledge, which rule 8 forbids. For now it waits that one night, and
-  they arrive together. So a U-turn that has caught up with its pledge goes on at the map's speed.
-  It could instead bring the pledge with it, but then a pledge would travel faster than the map shows.
+None.
 
 ## Rules that must always hold
 1. A club never punishes me for a contradiction until it has heard every pledge in it.
@@ -14,8 +11,9 @@
 4. Every voter is counted once, and the reasons given for a club's vote add up to it.
 5. Each baby is kissed once, and nobody promises anything until the babies have run out.
 6. The computer plays by my rules, and prefers any pledge that gossip won't leave caught out on
-   polling day. It never calls a meeting that exposes it and not me. A meeting exposes a candidate
-   if, on polling day, some club will have a pledge of theirs caught out that it otherwise wouldn't.
+   polling day, even on the last day, and even when an exposed one would win. It never calls a
+   meeting that exposes it and not me. A meeting exposes a candidate if, on polling day, some club
+   will have a pledge of theirs caught out that it otherwise wouldn't.
 7. The ending names every pledge that got away, and never says that one got away if a club still has
    it caught out (`!` in the news table) on polling day. A pledge got away if all its candidate's
    pledges together overdraw its resource, and no club has it caught out on that day. A retracted
@@ -70,7 +68,8 @@
 - At first only that club knows. Gossip then carries the U-turn across each line in one night less
   than the map shows, counting from the day on which a club hears it. A meeting passes it on at once.
 - If a club hasn't heard the pledge by the morning that the U-turn is due, the U-turn comes a morning
-  later (rule 8), even if a meeting brings the pledge in between. The pledge is never hurried.
+  later (rule 8), even if a meeting brings the pledge in between. The pledge is never hurried, so
+  a U-turn that has caught up with it goes on at the map's speed.
 - A club that has heard it gives no points for that pledge, and leaves it out when it checks the
   budget and the plots. If the rest fit, it forgives: it believes them and lifts that penalty. A
   club that hasn't heard may still believe the pledge, or catch it out.

@@ -71,12 +71,15 @@ Each of these holds for any town and any moves, provided that the game doesn't p
   club with a pledge of theirs caught out on polling day, and gossip alone wouldn't have. Of the
   other moves, he picks one that he rates highest. With `--easy`, that rating is his majority in the
   forecast, less 15 for a meeting before the last day. His rating without `--easy` is only tested.
-- **The ending.** It's written from a list of just the pledges that got away on polling day. A
-  pledge got away if its candidate overdrew its budget or plot, not counting a retracted pledge, and
-  no club has caught it out. Being caught out along with a retracted pledge still counts, so the
-  ending can leave out a contradiction that no club heard in full. The searches for who first smells
-  a rat and when, and for when a U-turn reaches a club, give the right answers. Which U-turns get an
-  entry is only tested.
+- **The ending.** It's written from a list of the contradictions that hadn't come out in full by
+  polling day, not counting retracted pledges. One is listed just if a pledge in it got away, or no
+  club has heard enough of its pledges to overdraw the budget or the plot. The list marks just the
+  pledges that got away: those that no club has caught out, even along with a retracted pledge. The
+  ending never says that every contradiction came out while there's one that no club has heard
+  enough of. The search for who smells a rat or learns the truth finds the first day, and the first
+  club in the alphabet on that day, to have heard enough of the listed pledges, including one that
+  got away if any did. The search for when a U-turn reaches a club gives the right day too. Which
+  U-turns get an entry, and which retracted pledge an entry names, are only tested.
 
 ## What's only tested
 

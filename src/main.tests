@@ -510,3 +510,100 @@ test "the map's key says that a U-turn waits for its pledge, as this one does" w
       .contains("A U-turn takes one night less, but never arrives before its pledge. Your move:")
   })
 }
+
+test "Crake's U-turn is heard and forgiven, and hides a contradiction of his" with scenarios {
+  with_game(() => {
+    options = "--seed 1103"
+    moves = """
+      kiss gardeners, kiss footballers, kiss anglers, promise manure, promise clover
+      retract clover beekeepers, promise clock, promise railway, promise orchard
+      meet anglers footballers, promise lights
+      """
+    expect day_of(transcript(options, moves), "Day 11 of 11").contains(
+      "Crake tells the Beekeepers that he's gone back on organ. "
+        + "~ The Beekeepers hear that Crake went back on organ. "
+        + "+ The Beekeepers forgive Crake over the budget."
+    )
+    (vote, ending) = finish(options, moves)
+    expect vote == "You 97, Crake 134"
+    expect ending == """
+      After the polls close, the gossip goes on.
+        Crake promised 140k of a 100k budget for pageant, trout and band, but only
+        the clash with organ came out. The Gardeners are the first to learn the
+        truth, 1 day too late.
+        Crake went back on organ. The Choristers hear of it 1 day too late.
+      """
+  })
+}
+
+test "each candidate's U-turn has its entry after that candidate's others" with scenarios {
+  with_game(() => {
+    (vote, ending) = finish(
+      "--seed 1646",
+      """
+        kiss engineers, kiss footballers, kiss historians, promise ballroom
+        meet dancers footballers, promise pond, retract pond historians, promise railway
+        promise clover, promise manure, promise lights
+        """,
+    )
+    expect vote == "You 75, Crake 152"
+    expect ending == """
+      After the polls close, the gossip goes on.
+        You promised 130k of a 100k budget for clover, manure and lights. The
+        Choristers are the first to smell a rat, 3 days too late.
+        You went back on pond. The Anglers hear of it 3 days too late.
+        Crake promised 120k of a 100k budget for pageant, trout and band. The
+        Beekeepers are the first to smell a rat, 2 days too late.
+        Crake went back on clock. The Engineers hear of it 1 day too late.
+      """
+  })
+}
+
+test "Crake makes the only pledge that gossip won't expose, though he loses by it" with scenarios {
+  with_game(() => {
+    options = "--seed 5096"
+    moves = """
+      kiss footballers, kiss anglers, kiss gardeners, promise hives, promise band, promise manure
+      promise lights, promise pond, retract lights footballers, promise pageant
+      meet anglers choristers
+      """
+    expect day_of(transcript(options, moves), "Day 11 of 11")
+      .contains("Crake promises the Choristers an organ that stays in tune, for 50k.")
+    (vote, ending) = finish(options, moves)
+    expect vote == "You 123, Crake 120"
+    expect ending == "Every contradiction came out before the vote."
+  })
+}
+
+test "trying a meeting says which clubs will find what by polling day" with scenarios {
+  with_game(() => {
+    moves = """
+      kiss dancers, kiss beekeepers, kiss historians, promise band, promise railway, promise hall
+      promise clock
+      """
+    expect answer("--seed 1587 --easy", moves, "try meet anglers historians")
+      == "If only gossip moves after that: you 147 (+25), Crake 84. "
+        + "! The Anglers and Footballers find that Crake promised 110k of a 100k budget for "
+        + "lights and pageant! "
+        + "! The Beekeepers and Engineers find that Crake promised 140k of a 100k budget for "
+        + "lights, organ and pageant!"
+  })
+}
+
+test "a kiss can be tried, but not a page or a move that would be refused" with scenarios {
+  with_game(() => {
+    expect answer("--seed 1 --easy", "", "try kiss dancers, try map, try promise pond")
+      == "If only gossip moves after that: you 127 (+3), Crake 128. "
+        + "That isn't a command. Type help to list them. "
+        + "Not while there's a baby left to kiss."
+  })
+}
+
+test "nothing is answered after quit" with scenarios {
+  with_game(() => {
+    result = run_command("--seed 1 --easy", input: "quit\nkiss dancers\n")
+    expect result.exit_code == 0
+    expect result.stdout.cut_text("Your move: kiss BABY, or help.\n").1
+      == "\nYou withdraw from the race, to spend more time with your family.\n"
+  })
+}

@@ -3,8 +3,8 @@
 import random
 import ./campaign { Campaign, Move }
 import ./causes { Cause, Plot, Resource }
+import ./ending
 import ./news { Candidate }
-import ./results
 import ./samples { pick_move, play_out }
 import ./setup { Setup }
 import ./town { Club }
@@ -165,7 +165,7 @@ fn names_of(promises: [Promise]) -> Text {
 }
 
 // The whole ending, on one line.
-fn ending(invented: Setup, turns: [Turn]) -> Text {
+fn expected_ending(invented: Setup, turns: [Turn]) -> Text {
   var entries = ""
   for (candidate, who) in [(Candidate.player, "You"), (:rival, "Crake")] {
     for plot in [none, some(Plot.mill), some(Plot.green)] {
@@ -242,8 +242,8 @@ test "the ending is the model's" (seed: u64, choices: [u8; 22]) {
   favors_u_turns = each(false, true)
   (campaign, turns) =
     played(invented, choices, (now, choice) => pick_move(now, choice, favors_u_turns))
-  printed = results.aftermath(invented.town, campaign.news)
-  expect printed.replace("\n  ", " ") == ending(invented, turns)
+  printed = ending.aftermath(invented.town, campaign.news)
+  expect printed.replace("\n  ", " ") == expected_ending(invented, turns)
 }
 
 // Has one candidate pledge a resource early and then again at the last, with a U-turn on it among
@@ -272,6 +272,6 @@ test "the ending is the model's when a late U-turn is tangled up with other pled
   for edit choice in choices { choice = u8(rng.below(256)) }
   (campaign, turns) =
     played(invented, choices, (now, choice) => pick_tangled_move(now, choice, schemer, resource))
-  printed = results.aftermath(invented.town, campaign.news)
-  expect printed.replace("\n  ", " ") == ending(invented, turns)
+  printed = ending.aftermath(invented.town, campaign.news)
+  expect printed.replace("\n  ", " ") == expected_ending(invented, turns)
 }

@@ -2,6 +2,7 @@
 import ./campaign { Campaign, Move, Refusal, last_day, meetings_each, polling_day }
 import ./commands { Page }
 import ./count { count_votes }
+import ./ending
 import ./manual
 import ./results
 import ./rival { Style }
@@ -104,12 +105,12 @@ fn Session.election(self) -> List<Text> {
   claim result.size == 3
   claim result[0] == results.explanation(@campaign)
   claim result[1] == results.declaration(count, @campaign.setup.name)
-  claim result[2] == results.aftermath(town, @campaign.news)
+  claim result[2] == ending.aftermath(town, @campaign.news)
 
   [
     results.explanation(@campaign),
     results.declaration(@campaign.forecast(), @campaign.setup.name),
-    results.aftermath(@campaign.setup.town, @campaign.news),
+    ending.aftermath(@campaign.setup.town, @campaign.news),
   ]
 }
 

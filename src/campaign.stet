@@ -8,8 +8,9 @@ import ./opinion { Kiss }
 import ./setup { Setup }
 import ./town { Club }
 
-// Eight days follow the babies. Two meetings, two plots and two sums of money only fill six, so
-// each candidate has to risk a contradiction while the other can still answer it.
+// Eight days follow the babies. Two meetings, two plots and two sums of money fill six, and making
+// one of the meetings a U-turn leaves room for a pledge on the seventh. So each candidate has to
+// contradict themselves by the last day.
 pub const last_day = 11
 pub const polling_day = last_day + 1
 pub const meetings_each = 2
@@ -33,7 +34,7 @@ pub type Campaign {
   pub readonly setup: Frozen<Setup>,
   pub readonly stage: Stage = :turn(:rival),
   pub readonly kisses: List<Kiss> = [],
-  pub readonly meetings_called_by: List<Candidate> = [],  // A U-turn counts as a meeting.
+  pub readonly meetings_spent_by: List<Candidate> = [],  // Spent on a meeting or on a U-turn.
   pub readonly news: News = News(),
 }
   // No baby is kissed twice.
@@ -44,9 +45,9 @@ pub type Campaign {
     any kiss in @kisses { kiss.club == baby }
   }
 
-  // Nobody calls more than their share of meetings.
+  // Nobody spends more than their share of meetings.
   claim every candidate: Candidate {
-    @meetings_called_by.count(caller => caller == candidate) <= meetings_each
+    @meetings_spent_by.count(spender => spender == candidate) <= meetings_each
   }
 
   // Nobody goes back on more than one pledge.
@@ -66,7 +67,7 @@ pub type Campaign {
   claim every candidate: Candidate {
     @kisses.count(kiss => kiss.candidate == candidate)
         + @news.pledges.count(pledge => pledge.candidate == candidate)
-        + @meetings_called_by.count(caller => caller == candidate)
+        + @meetings_spent_by.count(spender => spender == candidate)
       == @news.today - 1 + Int(has_moved_today(@stage, candidate))
   }
 
@@ -107,7 +108,7 @@ pub fn Campaign.babies_left(self) -> List<Club> {
 pub fn Campaign.has_babies_left(self) -> Bool { @setup.babies.any(baby => not @is_kissed(baby)) }
 
 pub fn Campaign.meetings_left(self, candidate: Candidate) -> Int {
-  meetings_each - @meetings_called_by.count(caller => caller == candidate)
+  meetings_each - @meetings_spent_by.count(spender => spender == candidate)
 }
 
 pub fn Campaign.promised_by(self, project: Project) -> Candidate? {
@@ -138,9 +139,9 @@ pub fn Campaign.refusal(self, move: Move) -> Refusal? {
         @is_past_the_babies() and @news.pledges.all(pledge => pledge.cause.project != project)
       :meet(first, second) => @is_past_the_babies()
         and first != second
-        and @meetings_called_by.count_of(mover) < meetings_each
+        and @meetings_spent_by.count_of(mover) < meetings_each
       :retract(project, club) => @is_past_the_babies()
-        and @meetings_called_by.count_of(mover) < meetings_each
+        and @meetings_spent_by.count_of(mover) < meetings_each
         and @news.pledges.all(pledge => pledge.candidate != mover or not pledge.is_retracted())
         and @news.pledges.any(pledge => {
           pledge.candidate == mover and pledge.cause.project == project and pledge.is_known_to(club)
@@ -251,18 +252,18 @@ pub spec fn is_played(before: Campaign, move: Move, after: Campaign) -> Bool {
     and after.stage == (if candidate == :rival { Stage.turn(:player) } else { Stage.night })
     and match move {
       :kiss(club) => after.kisses == before.kisses + [Kiss { candidate, club }]
-        and after.meetings_called_by == before.meetings_called_by
+        and after.meetings_spent_by == before.meetings_spent_by
         and after.news == before.news
       :promise(project) => after.kisses == before.kisses
-        and after.meetings_called_by == before.meetings_called_by
+        and after.meetings_spent_by == before.meetings_spent_by
         and is_announced(before.news, after.news, candidate, project)
         and after.news.pledges.last() is some(made)
         and before.setup.causes.has(made.cause)
       :meet(first, second) => after.kisses == before.kisses
-        and after.meetings_called_by == before.meetings_called_by + [candidate]
+        and after.meetings_spent_by == before.meetings_spent_by + [candidate]
         and have_met(before.news, after.news, first, second)
       :retract(project, club) => after.kisses == before.kisses
-        and after.meetings_called_by == before.meetings_called_by + [candidate]
+        and after.meetings_spent_by == before.meetings_spent_by + [candidate]
         and is_retraction(before.news, after.news, project, club)
     }
 }
@@ -321,13 +322,13 @@ pub fn Campaign.play(edit self, move: Move) {
     :kiss(club) => @kisses.push(Kiss { candidate, club })
     :promise(project) => @news.announce(candidate, @setup.cause(project))
     :meet(first, second) => {
-      @meetings_called_by.push(candidate)
+      @meetings_spent_by.push(candidate)
       @news.hold_meeting(first, second)
     }
     :retract(project, club) => {
       spec before = @news
       proof is_the_only_pledge(before.pledges, project, candidate, club)
-      @meetings_called_by.push(candidate)
+      @meetings_spent_by.push(candidate)
       @news.retract(project, club)
       proof retracts_just_one(before, @news, project, club, candidate)
     }

@@ -2,7 +2,7 @@
 import ./campaign { polling_day }
 import ./causes { Cause, Conflict, conflicts_among, is_in_conflict, overdraws }
 import ./news { Candidate, News, Pledge }
-import ./opinion { has_caught, has_heard, opinion_of }
+import ./opinion { has_caught, is_counted, opinion_of }
 import ./town { Club, Town }
 import ./words
 
@@ -11,7 +11,7 @@ import ./words
 data Secret { conflict: Conflict, uncaught: List<Cause> }
 
 spec fn is_unnoticed(news: News, candidate: Candidate, cause: Cause) -> Bool {
-  every club: Club { not is_in_conflict(cause, news.heard_by(club, candidate)) }
+  every club: Club { not is_in_conflict(cause, news.counted_by(club, candidate)) }
 }
 
 spec fn got_away(news: News, candidate: Candidate, cause: Cause) -> Bool {
@@ -20,7 +20,7 @@ spec fn got_away(news: News, candidate: Candidate, cause: Cause) -> Bool {
 
 // Whether the club has heard enough of the conflict's own pledges to overdraw its resource.
 spec fn has_heard_enough(news: News, club: Club, candidate: Candidate, conflict: Conflict) -> Bool {
-  heard = conflict.causes.filter(cause => has_heard(news, club, candidate, cause))
+  heard = conflict.causes.filter(cause => is_counted(news, club, candidate, cause))
   overdraws(heard, conflict.resource)
 }
 
@@ -90,10 +90,10 @@ fn knows_of(news: News, club: Club, candidate: Candidate, conflict: Conflict) ->
 }
 
 fn heard_among(causes: [Cause], news: News, club: Club, candidate: Candidate) -> List<Cause> {
-  claim result == causes.filter(cause => has_heard(news, club, candidate, cause))
+  claim result == causes.filter(cause => is_counted(news, club, candidate, cause))
 
-  heard = news.heard_by(club, candidate)
-  prove every cause: Cause { heard.has(cause) == has_heard(news, club, candidate, cause) }
+  heard = news.counted_by(club, candidate)
+  prove every cause: Cause { heard.has(cause) == is_counted(news, club, candidate, cause) }
   causes.filter(cause => heard.has(cause))
 }
 
@@ -175,7 +175,7 @@ fn day_u_turn_arrives(town: Town, at_the_polls: News, at: Size, club: Club) -> S
 spec fn uncovers(news: News, club: Club, candidate: Candidate, secret: Secret) -> Bool {
   has_heard_enough(news, club, candidate, secret.conflict)
     and (secret.uncaught.is_empty()
-      or any cause in secret.uncaught { has_heard(news, club, candidate, cause) })
+      or any cause in secret.uncaught { is_counted(news, club, candidate, cause) })
 }
 
 // This ends because gossip reaches every club of an invented town.

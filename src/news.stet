@@ -155,8 +155,8 @@ pub fn Pledge.is_retracted(self) -> Bool {
   Club.all.any(club => @u_turn.is_known_to(club))
 }
 
-// Whether the club has heard the pledge, and hasn't heard that it was dropped.
-pub fn Pledge.stands_with(self, club: Club) -> Bool {
+// A club counts a pledge from when it hears it until it hears that it was dropped.
+pub fn Pledge.counts_with(self, club: Club) -> Bool {
   @is_known_to(club) and not @u_turn.is_known_to(club)
 }
 
@@ -325,10 +325,10 @@ spec fn overnight(rumor: Rumor, topic: Topic, town: Town, morning: Size) -> Rumo
   next
 }
 
-// What the club has heard this candidate promise, and hasn't heard them go back on.
-pub fn News.heard_by(self, club: Club, candidate: Candidate) -> List<Cause> {
+// The candidate's pledges that the club counts: it has heard them, and no U-turn on them.
+pub fn News.counted_by(self, club: Club, candidate: Candidate) -> List<Cause> {
   claim result.size
-    == @pledges.count(pledge => pledge.candidate == candidate and pledge.stands_with(club))
+    == @pledges.count(pledge => pledge.candidate == candidate and pledge.counts_with(club))
   claim every pledge in @pledges {
     if pledge.candidate == candidate
         and pledge.is_known_to(club)
@@ -337,10 +337,10 @@ pub fn News.heard_by(self, club: Club, candidate: Candidate) -> List<Cause> {
     }
   }
 
-  // Each counts once, and there's nothing else.
+  // Each is listed once, and there's nothing else.
   claim every cause: Cause {
     result.count_of(cause) == @pledges.count(pledge => {
-      pledge.candidate == candidate and pledge.stands_with(club) and pledge.cause == cause
+      pledge.candidate == candidate and pledge.counts_with(club) and pledge.cause == cause
     })
   }
 
@@ -350,14 +350,14 @@ pub fn News.heard_by(self, club: Club, candidate: Candidate) -> List<Cause> {
 
   proof a_part_needs_no_more(@pledges, club, candidate)
   @pledges
-    .filter(pledge => pledge.candidate == candidate and pledge.stands_with(club))
+    .filter(pledge => pledge.candidate == candidate and pledge.counts_with(club))
     .map(pledge => pledge.cause)
 }
 
-// Whether the club isn't still going by a pledge that the candidate has dropped.
+// Whether the club isn't still counting a pledge that the candidate has dropped.
 pub spec fn is_up_to_date(pledges: [Pledge], club: Club, candidate: Candidate) -> Bool {
   every pledge in pledges {
-    if pledge.candidate == candidate and pledge.stands_with(club) { not pledge.is_retracted() }
+    if pledge.candidate == candidate and pledge.counts_with(club) { not pledge.is_retracted() }
   }
 }
 
@@ -389,7 +389,7 @@ pub fn News.platform(self, candidate: Candidate) -> List<Cause> {
 
 proof fn a_part_needs_no_more(pledges: [Pledge], club: Club, candidate: Candidate) {
   spec part = pledges
-    .filter(pledge => pledge.candidate == candidate and pledge.stands_with(club))
+    .filter(pledge => pledge.candidate == candidate and pledge.counts_with(club))
     .map(pledge => pledge.cause)
   spec whole = pledges
     .filter(pledge => pledge.candidate == candidate and not pledge.is_retracted())

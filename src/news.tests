@@ -21,8 +21,8 @@ test "a meeting passes on both candidates' pledges, and gossip goes on from ther
   news.pass_night(chain_town())
   expect news.days_heard(0) == [none, none, 2, 1, 1, none, none, none]
   expect news.days_heard(1) == [none, none, 2, 1, 1, none, none, none]
-  expect news.heard_by(:choristers, :rival) == [cause(:band, :money(40))]
-  expect news.heard_by(:anglers, :rival) == []
+  expect news.counted_by(:choristers, :rival) == [cause(:band, :money(40))]
+  expect news.counted_by(:anglers, :rival) == []
 }
 
 test "a meeting doesn't pass on what's promised after it" {
@@ -47,16 +47,16 @@ test "a U-turn starts at the club that's told, and travels by gossip and at meet
   expect not news.pledges[1].is_retracted()
 }
 
-test "a retracted pledge leaves the platform at once, but stands with a club until it hears" {
+test "a retracted pledge leaves the platform at once, but counts with a club until it hears" {
   var news = News()
   pond = cause(:pond, :land(:mill))
   news.announce(:player, pond)
   news.pass_night(chain_town())
   news.retract(:pond, :beekeepers)
   expect news.platform(:player) == []
-  expect news.heard_by(:anglers, :player) == [pond]
+  expect news.counted_by(:anglers, :player) == [pond]
   expect news.u_turns_heard_by(:anglers, :player) == []
-  expect news.heard_by(:beekeepers, :player) == []
+  expect news.counted_by(:beekeepers, :player) == []
   expect news.u_turns_heard_by(:beekeepers, :player) == [pond]
   expect news.u_turns_heard_by(:beekeepers, :rival) == []
 }

@@ -46,8 +46,8 @@ spec fn resources_overdrawn(causes: [Cause]) -> Int {
   Int(overdraws(causes, :treasury)) + Plot.all.count(plot => overdraws(causes, :plot(plot)))
 }
 
-// Whether the club has heard this pledge, and no U-turn on it.
-pub spec fn has_heard(news: News, club: Club, candidate: Candidate, cause: Cause) -> Bool {
+// Whether the club counts this pledge: it has heard it, and no U-turn on it.
+pub spec fn is_counted(news: News, club: Club, candidate: Candidate, cause: Cause) -> Bool {
   any pledge in news.pledges {
     pledge.candidate == candidate
       and pledge.cause == cause
@@ -60,11 +60,11 @@ pub fn opinion_of(candidate: Candidate, club: Club, news: News, kisses: [Kiss]) 
   // A club only punishes pledges that can't all be kept, and only once it has heard each of them.
   claim every conflict in result.contradictions {
     not can_deliver(conflict.causes)
-      and every cause in conflict.causes { has_heard(news, club, candidate, cause) }
+      and every cause in conflict.causes { is_counted(news, club, candidate, cause) }
   }
 
-  // It never overlooks a contradiction in what it has heard.
-  claim result.contradictions.is_empty() == can_deliver(news.heard_by(club, candidate))
+  // It never overlooks a contradiction in the pledges that it counts.
+  claim result.contradictions.is_empty() == can_deliver(news.counted_by(club, candidate))
 
   // A candidate who could keep every pledge is never caught, except over one that they've dropped.
   claim if can_deliver(news.platform(candidate)) and is_up_to_date(news.pledges, club, candidate) {
@@ -72,28 +72,28 @@ pub fn opinion_of(candidate: Candidate, club: Club, news: News, kisses: [Kiss]) 
   }
 
   // Nor is anyone thanked for a pledge that the club hasn't heard, or knows to be dropped.
-  claim every cause in result.believed { has_heard(news, club, candidate, cause) }
+  claim every cause in result.believed { is_counted(news, club, candidate, cause) }
 
-  // It believes every pledge that it has heard, except those that it has caught out.
-  claim result.believed == news.heard_by(club, candidate)
-    .filter(cause => { not is_in_conflict(cause, news.heard_by(club, candidate)) })
+  // It believes every pledge that it counts, except those that it has caught out.
+  claim result.believed == news.counted_by(club, candidate)
+    .filter(cause => { not is_in_conflict(cause, news.counted_by(club, candidate)) })
 
-  // So no pledge is both rewarded and punished, and none that it has heard is forgotten.
+  // So no pledge is both rewarded and punished, and none that it counts is forgotten.
   claim every cause: Cause {
-    if has_heard(news, club, candidate, cause) {
+    if is_counted(news, club, candidate, cause) {
       result.believed.has(cause)
         != result.contradictions.any(conflict => conflict.causes.has(cause))
     }
   }
 
-  claim result.contradictions == conflicts_among(news.heard_by(club, candidate))
+  claim result.contradictions == conflicts_among(news.counted_by(club, candidate))
 
   // A kiss counts with the baby's club alone, and for the one who gave it.
   claim result.club == club
   claim result.kissed_baby == kisses.any(kiss => kiss.candidate == candidate and kiss.club == club)
 
   // The penalty is taken once for the budget and once for each plot, however many pledges clash.
-  claim result.contradictions.size == resources_overdrawn(news.heard_by(club, candidate))
+  claim result.contradictions.size == resources_overdrawn(news.counted_by(club, candidate))
 
   // It holds a U-turn against the candidate once it has heard of it, and only then.
   claim every cause: Cause {
@@ -102,9 +102,9 @@ pub fn opinion_of(candidate: Candidate, club: Club, news: News, kisses: [Kiss]) 
     })
   }
 
-  heard = news.heard_by(club, candidate)
-  contradictions = conflicts_among(heard)
-  believed = heard.filter(cause => not contradictions.any(conflict => conflict.causes.has(cause)))
+  counted = news.counted_by(club, candidate)
+  contradictions = conflicts_among(counted)
+  believed = counted.filter(cause => not contradictions.any(conflict => conflict.causes.has(cause)))
   Opinion {
     club,
     kissed_baby: kisses.has(Kiss { candidate, club }),
@@ -117,7 +117,7 @@ pub fn opinion_of(candidate: Candidate, club: Club, news: News, kisses: [Kiss]) 
 // Whether the club has caught this pledge out. It may have caught others for the same resource,
 // and not have heard of this one.
 pub fn has_caught(news: News, club: Club, candidate: Candidate, cause: Cause) -> Bool {
-  claim result == is_in_conflict(cause, news.heard_by(club, candidate))
+  claim result == is_in_conflict(cause, news.counted_by(club, candidate))
 
   opinion_of(candidate, club, news, []).contradictions.any(conflict => conflict.causes.has(cause))
 }

@@ -113,9 +113,9 @@ fn is_found_out(campaign: Campaign, candidate: Candidate, move: Move) -> Bool {
 
   prove every vote in count.clubs {
     is_punished(vote.opinion_of(candidate), project)
-      == clashes(at_the_polls.heard_by(vote.club, candidate), project)
+      == clashes(at_the_polls.counted_by(vote.club, candidate), project)
   } by {
-    same_pledges(vote.opinion_of(candidate), at_the_polls.heard_by(vote.club, candidate), project)
+    same_pledges(vote.opinion_of(candidate), at_the_polls.counted_by(vote.club, candidate), project)
   }
 
   count.clubs.any(vote => is_punished(vote.opinion_of(candidate), project))
@@ -125,20 +125,20 @@ fn is_punished(opinion: Opinion, project: Project) -> Bool {
   opinion.contradictions.any(conflict => conflict.causes.any(cause => cause.project == project))
 }
 
-proof fn same_pledges(opinion: Opinion, heard: List<Cause>, project: Project) {
-  require opinion.contradictions == conflicts_among(heard)
-  claim is_punished(opinion, project) == clashes(heard, project)
+proof fn same_pledges(opinion: Opinion, counted: List<Cause>, project: Project) {
+  require opinion.contradictions == conflicts_among(counted)
+  claim is_punished(opinion, project) == clashes(counted, project)
 }
 
-spec fn clashes(heard: [Cause], project: Project) -> Bool {
-  any cause in heard { cause.project == project and is_in_conflict(cause, heard) }
+spec fn clashes(counted: [Cause], project: Project) -> Bool {
+  any cause in counted { cause.project == project and is_in_conflict(cause, counted) }
 }
 
-// Whether some club will have heard this pledge and too many others for its resource by polling
-// day, if only gossip moves.
+// Whether some club will count this pledge and too many others for its resource on polling day,
+// if only gossip moves.
 spec fn is_caught_by_the_polls(campaign: Campaign, candidate: Candidate, project: Project) -> Bool {
   at_the_polls = campaign.news.on_morning(campaign.setup.town, polling_day)
-  any club: Club { clashes(at_the_polls.heard_by(club, candidate), project) }
+  any club: Club { clashes(at_the_polls.counted_by(club, candidate), project) }
 }
 
 // Whether this is a meeting that exposes the candidate by polling day, and not their opponent. Only
@@ -159,12 +159,13 @@ fn exposes(without: News, with_move: News, candidate: Candidate) -> Bool {
 }
 
 fn catches_more(without: News, with_move: News, club: Club, candidate: Candidate) -> Bool {
-  spec heard = with_move.heard_by(club, candidate)
-  claim result == any cause in heard {
-    is_in_conflict(cause, heard) and not is_in_conflict(cause, without.heard_by(club, candidate))
+  spec counted = with_move.counted_by(club, candidate)
+  claim result == any cause in counted {
+    is_in_conflict(cause, counted)
+      and not is_in_conflict(cause, without.counted_by(club, candidate))
   }
 
-  with_move.heard_by(club, candidate).any(cause => {
+  with_move.counted_by(club, candidate).any(cause => {
     has_caught(with_move, club, candidate, cause)
       and not has_caught(without, club, candidate, cause)
   })
@@ -186,9 +187,9 @@ spec fn is_own_goal(campaign: Campaign, candidate: Candidate, move: Move) -> Boo
 // Whether a club has caught out a pledge of this candidate's in the second news but not the first.
 spec fn is_newly_caught(first: News, second: News, candidate: Candidate) -> Bool {
   any club: Club {
-    any cause in second.heard_by(club, candidate) {
-      is_in_conflict(cause, second.heard_by(club, candidate))
-        and not is_in_conflict(cause, first.heard_by(club, candidate))
+    any cause in second.counted_by(club, candidate) {
+      is_in_conflict(cause, second.counted_by(club, candidate))
+        and not is_in_conflict(cause, first.counted_by(club, candidate))
     }
   }
 }

@@ -114,9 +114,9 @@ fn differences(before: News, after: News, on_the_way: [News]) -> List<Text> {
 
       // After a U-turn, a club may believe a pledge again, or be left with a smaller contradiction.
       // Neither is news to it.
-      known = before.heard_by(club, candidate)
+      counted = before.counted_by(club, candidate)
       for cause in now.believed {
-        if cause.ally == club and not known.has(cause) {
+        if cause.ally == club and not counted.has(cause) {
           approvals.push(
             "  + The {club.title} hear of {words.pledge(candidate, cause)}, and approve."
           )
@@ -124,7 +124,7 @@ fn differences(before: News, after: News, on_the_way: [News]) -> List<Text> {
       }
 
       for conflict in now.contradictions {
-        if conflict.causes.all(cause => known.has(cause)) { continue }
+        if conflict.causes.all(cause => counted.has(cause)) { continue }
         finders.add(club, "find that {who} promised {words.contradiction(conflict)}!")
       }
     }

@@ -1,8 +1,8 @@
 // Tells what comes out after the polls close.
 import ./campaign { polling_day }
 import ./causes { Cause, Conflict, conflicts_among, is_in_conflict, overdraws }
-import ./news { Candidate, News, Pledge }
-import ./opinion { has_caught, is_counted, opinion_of }
+import ./news { Candidate, News, Pledge, is_counted }
+import ./opinion { has_any_club_caught, opinion_of }
 import ./town { Club, Town }
 import ./words
 
@@ -73,7 +73,7 @@ fn uncaught_among(causes: [Cause], news: News, candidate: Candidate) -> List<Cau
     result.has(cause) == (causes.has(cause) and is_unnoticed(news, candidate, cause))
   }
 
-  causes.filter(cause => not Club.all.any(club => has_caught(news, club, candidate, cause)))
+  causes.filter(cause => not has_any_club_caught(news, candidate, cause))
 }
 
 fn is_unheard(news: News, candidate: Candidate, conflict: Conflict) -> Bool {
@@ -93,7 +93,6 @@ fn heard_among(causes: [Cause], news: News, club: Club, candidate: Candidate) ->
   claim result == causes.filter(cause => is_counted(news, club, candidate, cause))
 
   heard = news.counted_by(club, candidate)
-  prove every cause: Cause { heard.has(cause) == is_counted(news, club, candidate, cause) }
   causes.filter(cause => heard.has(cause))
 }
 

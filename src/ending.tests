@@ -1,3 +1,4 @@
+import ./opinion { has_caught }
 import ./results { declaration }
 import ./samples { cause, chain_town, replay }
 

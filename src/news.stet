@@ -325,16 +325,22 @@ spec fn overnight(rumor: Rumor, topic: Topic, town: Town, morning: Size) -> Rumo
   next
 }
 
-// The candidate's pledges that the club counts: it has heard them, and no U-turn on them.
+// Whether the club counts this pledge: it has heard it, and no U-turn on it.
+pub spec fn is_counted(news: News, club: Club, candidate: Candidate, cause: Cause) -> Bool {
+  any pledge in news.pledges {
+    pledge.candidate == candidate
+      and pledge.cause == cause
+      and pledge.is_known_to(club)
+      and not pledge.u_turn.is_known_to(club)
+  }
+}
+
+// The candidate's pledges that the club counts.
 pub fn News.counted_by(self, club: Club, candidate: Candidate) -> List<Cause> {
   claim result.size
     == @pledges.count(pledge => pledge.candidate == candidate and pledge.counts_with(club))
-  claim every pledge in @pledges {
-    if pledge.candidate == candidate
-        and pledge.is_known_to(club)
-        and not pledge.u_turn.is_known_to(club) {
-      result.has(pledge.cause)
-    }
+  claim every cause: Cause {
+    result.has(cause) == is_counted(self, club, candidate, cause)
   }
 
   // Each is listed once, and there's nothing else.

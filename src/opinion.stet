@@ -1,6 +1,6 @@
 // What a club makes of a candidate.
 import ./causes { Cause, Conflict, Plot, can_deliver, conflicts_among, is_in_conflict, overdraws }
-import ./news { Candidate, News, is_up_to_date }
+import ./news { Candidate, News, is_counted, is_up_to_date }
 import ./town { Club }
 
 pub const kiss_points = 2
@@ -44,16 +44,6 @@ spec fn pleasure(cause: Cause, club: Club) -> Int {
 
 spec fn resources_overdrawn(causes: [Cause]) -> Int {
   Int(overdraws(causes, :treasury)) + Plot.all.count(plot => overdraws(causes, :plot(plot)))
-}
-
-// Whether the club counts this pledge: it has heard it, and no U-turn on it.
-pub spec fn is_counted(news: News, club: Club, candidate: Candidate, cause: Cause) -> Bool {
-  any pledge in news.pledges {
-    pledge.candidate == candidate
-      and pledge.cause == cause
-      and pledge.is_known_to(club)
-      and not pledge.u_turn.is_known_to(club)
-  }
 }
 
 pub fn opinion_of(candidate: Candidate, club: Club, news: News, kisses: [Kiss]) -> Opinion {
@@ -114,10 +104,21 @@ pub fn opinion_of(candidate: Candidate, club: Club, news: News, kisses: [Kiss]) 
   }
 }
 
+// The contradictions that the club holds against the candidate, as in its whole opinion.
+pub fn contradictions_found(news: News, club: Club, candidate: Candidate) -> List<Conflict> {
+  conflicts_among(news.counted_by(club, candidate))
+}
+
 // Whether the club has caught this pledge out. It may have caught others for the same resource,
 // and not have heard of this one.
 pub fn has_caught(news: News, club: Club, candidate: Candidate, cause: Cause) -> Bool {
   claim result == is_in_conflict(cause, news.counted_by(club, candidate))
 
-  opinion_of(candidate, club, news, []).contradictions.any(conflict => conflict.causes.has(cause))
+  contradictions_found(news, club, candidate).any(conflict => conflict.causes.has(cause))
+}
+
+pub fn has_any_club_caught(news: News, candidate: Candidate, cause: Cause) -> Bool {
+  claim result == any club: Club { is_in_conflict(cause, news.counted_by(club, candidate)) }
+
+  Club.all.any(club => has_caught(news, club, candidate, cause))
 }

@@ -1,8 +1,8 @@
 // The computer's candidate. It sees what the player can see, and only proposes moves.
 import ./campaign { Campaign, Move, is_played, last_day, polling_day }
-import ./causes { Cause, Project, conflicts_among, is_in_conflict }
+import ./causes { Project, is_in_conflict }
 import ./news { Candidate, News }
-import ./opinion { Opinion, has_caught }
+import ./opinion { has_any_club_caught, has_caught }
 import ./town { Club }
 
 // A hasty rival only forecasts the count after each move, and never makes a U-turn. A wily one
@@ -99,46 +99,26 @@ spec fn has_safe_pledge(campaign: Campaign, candidate: Candidate) -> Bool {
   }
 }
 
-// Whether this is a pledge that some club will have caught in a contradiction by polling day.
+// Whether this is a pledge that some club will have caught out on polling day, if only gossip
+// moves.
 fn is_found_out(campaign: Campaign, candidate: Candidate, move: Move) -> Bool {
   claim result
     == (move is :promise(project)
       and is_caught_by_the_polls(after(campaign, move), candidate, project))
 
   :promise(project) = move else return false
-  future = after(campaign, move)
-  count = future.forecast()
-  spec at_the_polls = future.news.on_morning(future.setup.town, polling_day)
-  prove every club: Club { count.clubs[Int(club)].club == club }
-
-  prove every vote in count.clubs {
-    is_punished(vote.opinion_of(candidate), project)
-      == clashes(at_the_polls.counted_by(vote.club, candidate), project)
-  } by {
-    same_pledges(vote.opinion_of(candidate), at_the_polls.counted_by(vote.club, candidate), project)
-  }
-
-  count.clubs.any(vote => is_punished(vote.opinion_of(candidate), project))
+  at_the_polls = after(campaign, move).news_at_the_polls()
+  at_the_polls.pledges.any(pledge => {
+    pledge.cause.project == project and has_any_club_caught(at_the_polls, candidate, pledge.cause)
+  })
 }
 
-fn is_punished(opinion: Opinion, project: Project) -> Bool {
-  opinion.contradictions.any(conflict => conflict.causes.any(cause => cause.project == project))
-}
-
-proof fn same_pledges(opinion: Opinion, counted: List<Cause>, project: Project) {
-  require opinion.contradictions == conflicts_among(counted)
-  claim is_punished(opinion, project) == clashes(counted, project)
-}
-
-spec fn clashes(counted: [Cause], project: Project) -> Bool {
-  any cause in counted { cause.project == project and is_in_conflict(cause, counted) }
-}
-
-// Whether some club will count this pledge and too many others for its resource on polling day,
-// if only gossip moves.
 spec fn is_caught_by_the_polls(campaign: Campaign, candidate: Candidate, project: Project) -> Bool {
   at_the_polls = campaign.news.on_morning(campaign.setup.town, polling_day)
-  any club: Club { clashes(at_the_polls.counted_by(club, candidate), project) }
+  any club: Club {
+    counted = at_the_polls.counted_by(club, candidate)
+    any cause in counted { cause.project == project and is_in_conflict(cause, counted) }
+  }
 }
 
 // Whether this is a meeting that exposes the candidate by polling day, and not their opponent. Only

@@ -1,8 +1,8 @@
 // Tells what happens during the campaign.
 import ./campaign { Campaign, Move, polling_day }
-import ./causes { Resource }
+import ./causes { Cause }
 import ./news { Candidate, News }
-import ./opinion { opinion_of }
+import ./opinion { contradictions_found, has_caught }
 import ./town { Club }
 import ./words
 
@@ -98,16 +98,14 @@ fn differences(before: News, after: News, on_the_way: [News]) -> List<Text> {
   for club in Club.all {
     for candidate in Candidate.all {
       who = words.name_in_sentence(candidate)
-      was = opinion_of(candidate, club, before, [])
-      now = opinion_of(candidate, club, after, [])
-      for cause in now.u_turns {
-        if was.u_turns.has(cause) { continue }
+      for cause in after.u_turns_heard_by(club, candidate) {
+        if before.u_turns_heard_by(club, candidate).has(cause) { continue }
         hearers.add(club, "hear that {who} went back on {cause.project.name}.")
       }
 
-      for conflict in was.contradictions {
-        if not objects(after, club, candidate, conflict.resource)
-            and on_the_way.any(news => objects(news, club, candidate, conflict.resource)) {
+      for conflict in contradictions_found(before, club, candidate) {
+        if not has_caught_any(after, club, candidate, conflict.causes)
+            and on_the_way.any(news => has_caught_any(news, club, candidate, conflict.causes)) {
           forgivers.add(club, "forgive {who} over {words.resource(conflict.resource)}.")
         }
       }
@@ -115,15 +113,17 @@ fn differences(before: News, after: News, on_the_way: [News]) -> List<Text> {
       // After a U-turn, a club may believe a pledge again, or be left with a smaller contradiction.
       // Neither is news to it.
       counted = before.counted_by(club, candidate)
-      for cause in now.believed {
-        if cause.ally == club and not counted.has(cause) {
+      for cause in after.counted_by(club, candidate) {
+        if cause.ally == club
+            and not counted.has(cause)
+            and not has_caught(after, club, candidate, cause) {
           approvals.push(
             "  + The {club.title} hear of {words.pledge(candidate, cause)}, and approve."
           )
         }
       }
 
-      for conflict in now.contradictions {
+      for conflict in contradictions_found(after, club, candidate) {
         if conflict.causes.all(cause => counted.has(cause)) { continue }
         finders.add(club, "find that {who} promised {words.contradiction(conflict)}!")
       }
@@ -133,9 +133,8 @@ fn differences(before: News, after: News, on_the_way: [News]) -> List<Text> {
   hearers.lines("  ~ ") + forgivers.lines("  + ") + approvals + finders.lines("  ! ")
 }
 
-fn objects(news: News, club: Club, candidate: Candidate, resource: Resource) -> Bool {
-  opinion_of(candidate, club, news, []).contradictions
-    .any(conflict => conflict.resource == resource)
+fn has_caught_any(news: News, club: Club, candidate: Candidate, causes: [Cause]) -> Bool {
+  causes.any(cause => has_caught(news, club, candidate, cause))
 }
 
 // Clubs that do the same thing share a line.

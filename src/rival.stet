@@ -1,4 +1,6 @@
 // The computer's candidate. It sees what the player can see, and only proposes moves.
+//
+// A function whose name ends in `_spec` says for the claims what its namesake has to work out.
 import ./campaign { Campaign, Move, is_played, last_day, polling_day }
 import ./causes { Project, is_in_conflict }
 import ./news { Candidate, News }
@@ -24,7 +26,7 @@ pub fn choose_move(campaign: Campaign, candidate: Candidate, style: Style) -> Mo
   }
 
   // It never calls a meeting that exposes itself and not its opponent.
-  claim not is_own_goal(campaign, candidate, result)
+  claim not backfires_spec(campaign, candidate, result)
 
   // Only a wily one makes a U-turn.
   claim if result is :retract(_, _) { style == :wily }
@@ -32,7 +34,7 @@ pub fn choose_move(campaign: Campaign, candidate: Candidate, style: Style) -> Mo
   // It passes up no other meeting, kiss, U-turn or safe pledge that's worth more than its move.
   claim every move in campaign.legal_moves() {
     if (style == :wily or move is not :retract(_, _))
-        and not is_own_goal(campaign, candidate, move)
+        and not backfires_spec(campaign, candidate, move)
         and not is_found_out(campaign, candidate, move) {
       worth(campaign, candidate, style, move) <= worth(campaign, candidate, style, result)
     }
@@ -62,10 +64,13 @@ fn worth(campaign: Campaign, candidate: Candidate, style: Style, move: Move) -> 
   }
 }
 
+// The legal moves, less those that Crake's two rules forbid: a meeting that backfires, and a pledge
+// that will be found out, unless every pledge left will be.
 fn discreet_moves(campaign: Campaign, candidate: Candidate) -> List<Move> {
-  claim every move in result { not is_own_goal(campaign, candidate, move) }
+  claim every move in result { not backfires_spec(campaign, candidate, move) }
   claim every move in campaign.legal_moves() {
-    if not is_own_goal(campaign, candidate, move) and not is_found_out(campaign, candidate, move) {
+    if not backfires_spec(campaign, candidate, move)
+        and not is_found_out(campaign, candidate, move) {
       result.has(move)
     }
   }
@@ -79,9 +84,9 @@ fn discreet_moves(campaign: Campaign, candidate: Candidate) -> List<Move> {
   }
 
   moves = campaign.legal_moves().filter(move => not backfires(campaign, candidate, move))
-  prove every move in moves { not is_own_goal(campaign, candidate, move) }
+  prove every move in moves { not backfires_spec(campaign, candidate, move) }
   prove every move in campaign.legal_moves() {
-    if not is_own_goal(campaign, candidate, move) { moves.has(move) }
+    if not backfires_spec(campaign, candidate, move) { moves.has(move) }
   }
 
   discreet = moves.filter(move => not is_found_out(campaign, candidate, move))
@@ -113,6 +118,7 @@ fn is_found_out(campaign: Campaign, candidate: Candidate, move: Move) -> Bool {
   })
 }
 
+// The spec of `is_found_out`, given the campaign once the pledge has been made.
 spec fn is_caught_by_the_polls(campaign: Campaign, candidate: Candidate, project: Project) -> Bool {
   at_the_polls = campaign.news.on_morning(campaign.setup.town, polling_day)
   any club: Club {
@@ -124,7 +130,7 @@ spec fn is_caught_by_the_polls(campaign: Campaign, candidate: Candidate, project
 // Whether this is a meeting that exposes the candidate by polling day, and not their opponent. Only
 // what gossip wouldn't have exposed anyway counts.
 fn backfires(campaign: Campaign, candidate: Candidate, move: Move) -> Bool {
-  claim result == is_own_goal(campaign, candidate, move)
+  claim result == backfires_spec(campaign, candidate, move)
 
   if move is not :meet(_, _) { return false }
   without = campaign.news_at_the_polls()
@@ -132,10 +138,32 @@ fn backfires(campaign: Campaign, candidate: Candidate, move: Move) -> Bool {
   exposes(without, with_move, candidate) and not exposes(without, with_move, candidate.opponent())
 }
 
+spec fn backfires_spec(campaign: Campaign, candidate: Candidate, move: Move) -> Bool {
+  // Only a meeting can backfire, so this never rules out a pledge.
+  claim if result { move is :meet(_, _) }
+
+  if move is not :meet(_, _) { return false }
+  town = campaign.setup.town
+  without = campaign.news.on_morning(town, polling_day)
+  with_move = after(campaign, move).news.on_morning(town, polling_day)
+  exposes_spec(without, with_move, candidate)
+    and not exposes_spec(without, with_move, candidate.opponent())
+}
+
+// Whether a club has a pledge of this candidate's caught out with the move, and not without it.
 fn exposes(without: News, with_move: News, candidate: Candidate) -> Bool {
-  claim result == is_newly_caught(without, with_move, candidate)
+  claim result == exposes_spec(without, with_move, candidate)
 
   Club.all.any(club => catches_more(without, with_move, club, candidate))
+}
+
+spec fn exposes_spec(without: News, with_move: News, candidate: Candidate) -> Bool {
+  any club: Club {
+    any cause in with_move.counted_by(club, candidate) {
+      is_in_conflict(cause, with_move.counted_by(club, candidate))
+        and not is_in_conflict(cause, without.counted_by(club, candidate))
+    }
+  }
 }
 
 fn catches_more(without: News, with_move: News, club: Club, candidate: Candidate) -> Bool {
@@ -149,29 +177,6 @@ fn catches_more(without: News, with_move: News, club: Club, candidate: Candidate
     has_caught(with_move, club, candidate, cause)
       and not has_caught(without, club, candidate, cause)
   })
-}
-
-spec fn is_own_goal(campaign: Campaign, candidate: Candidate, move: Move) -> Bool {
-  opaque
-
-  claim if result { move is :meet(_, _) }
-
-  if move is not :meet(_, _) { return false }
-  town = campaign.setup.town
-  without = campaign.news.on_morning(town, polling_day)
-  with_move = after(campaign, move).news.on_morning(town, polling_day)
-  is_newly_caught(without, with_move, candidate)
-    and not is_newly_caught(without, with_move, candidate.opponent())
-}
-
-// Whether a club has caught out a pledge of this candidate's in the second news but not the first.
-spec fn is_newly_caught(first: News, second: News, candidate: Candidate) -> Bool {
-  any club: Club {
-    any cause in second.counted_by(club, candidate) {
-      is_in_conflict(cause, second.counted_by(club, candidate))
-        and not is_in_conflict(cause, first.counted_by(club, candidate))
-    }
-  }
 }
 
 fn hasty_worth(campaign: Campaign, candidate: Candidate, move: Move) -> Int {

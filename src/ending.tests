@@ -51,8 +51,8 @@ test "a pledge that was caught and then forgiven can still get away" {
   news.retract(:pond, :anglers)
   while news.today < polling_day { news.pass_night(chain_town()) }
   news.announce(:player, cause(:railway, :land(:mill)))
-  expect secrets(news, :player).map(secret => words.cause_names(secret.uncaught))
-    == ["hives and railway"]
+  expect secrets(news, :player) is [:getaway(_, uncaught)]
+    and words.cause_names(uncaught) == "hives and railway"
 }
 
 // The vote and the ending, after Crake and the player have made these moves in turn.

@@ -4,7 +4,7 @@
 import ./campaign { polling_day }
 import ./causes { Cause, Conflict, conflicts_among, is_in_conflict, overdraws }
 import ./news { Candidate, News, is_counted }
-import ./opinion { Kiss, has_any_club_caught, opinion_of }
+import ./opinion { Kiss, is_caught_anywhere, opinion_of }
 import ./town { Club, Town }
 import ./words
 
@@ -135,7 +135,7 @@ fn secret_in(conflict: Conflict, news: News, candidate: Candidate) -> Secret? {
   spec is_heard = any club: Club { has_heard_enough_spec(news, club, candidate, conflict) }
   claim every cause: Cause {
     (result is some(:getaway(_, uncaught)) and uncaught.has(cause))
-      == (conflict.causes.has(cause) and not has_any_club_caught(news, candidate, cause))
+      == (conflict.causes.has(cause) and not is_caught_anywhere(news, candidate, cause))
   }
 
   claim match result {
@@ -145,7 +145,7 @@ fn secret_in(conflict: Conflict, news: News, candidate: Candidate) -> Secret? {
     none => is_heard
   }
 
-  uncaught = conflict.causes.filter(cause => not has_any_club_caught(news, candidate, cause))
+  uncaught = conflict.causes.filter(cause => not is_caught_anywhere(news, candidate, cause))
   if not uncaught.is_empty() { return :getaway(conflict, uncaught) }
   if Club.all.any(club => has_heard_enough(news, club, candidate, conflict)) { return none }
   :masked(conflict)

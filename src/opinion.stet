@@ -114,10 +114,15 @@ pub fn contradictions_found(news: News, club: Club, candidate: Candidate) -> Lis
 pub fn has_caught(news: News, club: Club, candidate: Candidate, cause: Cause) -> Bool {
   claim result == is_in_conflict(cause, news.counted_by(club, candidate))
 
-  contradictions_found(news, club, candidate).any(conflict => conflict.causes.has(cause))
+  has_caught_any(news, club, candidate, [cause])
 }
 
-pub fn has_any_club_caught(news: News, candidate: Candidate, cause: Cause) -> Bool {
+pub fn has_caught_any(news: News, club: Club, candidate: Candidate, causes: [Cause]) -> Bool {
+  contradictions_found(news, club, candidate)
+    .any(conflict => causes.any(cause => conflict.causes.has(cause)))
+}
+
+pub fn is_caught_anywhere(news: News, candidate: Candidate, cause: Cause) -> Bool {
   claim result == any club: Club { is_in_conflict(cause, news.counted_by(club, candidate)) }
 
   Club.all.any(club => has_caught(news, club, candidate, cause))

@@ -4,7 +4,7 @@
 import ./campaign { Campaign, Move, is_played, last_day, polling_day }
 import ./causes { Project, is_in_conflict }
 import ./news { Candidate, News }
-import ./opinion { has_any_club_caught, has_caught }
+import ./opinion { is_caught_anywhere, has_caught }
 import ./town { Club }
 
 // A hasty rival only forecasts the count after each move, and never makes a U-turn. A wily one
@@ -114,7 +114,7 @@ fn is_found_out(campaign: Campaign, candidate: Candidate, move: Move) -> Bool {
   :promise(project) = move else return false
   at_the_polls = after(campaign, move).news_at_the_polls()
   at_the_polls.pledges.any(pledge => {
-    pledge.cause.project == project and has_any_club_caught(at_the_polls, candidate, pledge.cause)
+    pledge.cause.project == project and is_caught_anywhere(at_the_polls, candidate, pledge.cause)
   })
 }
 

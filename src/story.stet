@@ -1,12 +1,12 @@
 // Tells what happens during the campaign.
 import ./campaign { Campaign, Move, polling_day }
-import ./causes { Cause }
+import ./causes { Cause, Conflict }
 import ./news { Candidate, News }
-import ./opinion { contradictions_found, has_caught }
+import ./opinion { contradictions_found, has_caught, has_caught_any }
 import ./town { Club }
 import ./words
 
-table reaction(baby: Club) -> Str {
+table antics(baby: Club) -> Str {
   :anglers     => "who takes the bait"
   :beekeepers  => "who is sticky"
   :choristers  => "who hits a top C"
@@ -35,7 +35,7 @@ fn headline(candidate: Candidate, move: Move, before: Campaign) -> Text {
   }
 
   match move {
-    :kiss(club) => "{kisses} {club.baby}, {reaction(club)}. The {club.title} melt."
+    :kiss(club) => "{kisses} {club.baby}, {antics(club)}. The {club.title} melt."
     :promise(project) => {
       cost = match before.setup.cause(project).cost {
         :money(price) => "for {price}k"
@@ -78,74 +78,112 @@ pub fn preview(before: Campaign, after: Campaign) -> Text {
   yours = count.votes_for(:player)
   gain = words.signed(yours - before.forecast().votes_for(:player))
   totals = "If only gossip moves after that: you {yours} ({gain}), Crake {count.votes_for(:rival)}."
-  var on_the_way: List<News> = [before.news], news = copy after.news
+  moments = moments_up_to_the_polls(before, after)
+  var changes = differences(before.news_at_the_polls(), moments[moments.size - 1])
+  changes.retain(reaction => can_happen(reaction, moments))
+  ([totals] + describe(changes)).join("\n")
+}
+
+// The news before a move, just after it, and on each morning up to and including polling day, if
+// only gossip moves.
+fn moments_up_to_the_polls(before: Campaign, after: Campaign) -> List<News> {
+  var moments: List<News> = [before.news], news = copy after.news
   while news.today < polling_day {
-    on_the_way.push(news)
+    moments.push(news)
     news.pass_night(after.setup.town)
   }
 
-  ([totals] + differences(before.news_at_the_polls(), news, on_the_way)).join("\n")
+  moments.push(news)
+  moments
+}
+
+// A preview compares with a polling day that never comes. So a club is only said to forgive what it
+// has caught out at one of the moments that do come.
+fn can_happen(reaction: Reaction, moments: [News]) -> Bool {
+  :forgives(conflict) = reaction.deed else return true
+  moments.any(news => has_caught_any(news, reaction.club, reaction.candidate, conflict.causes))
 }
 
 // What the clubs make of whatever reached them between these two moments. A pledge that changes
 // nobody's mind is left to the table of who has heard what.
-pub fn reactions(before: News, after: News) -> List<Text> { differences(before, after, [before]) }
+pub fn reactions(before: News, after: News) -> List<Text> { describe(differences(before, after)) }
 
-// In a preview, `before` is a polling day that never comes. So a club is only said to forgive what
-// it has caught out at one of the moments that do lead to `after`.
-fn differences(before: News, after: News, on_the_way: [News]) -> List<Text> {
-  var approvals = List<Text>(), hearers = Chorus(), forgivers = Chorus(), finders = Chorus()
+type Deed = hears_u_turn(Cause) | forgives(Conflict) | approves(Cause) | finds(Conflict)
+
+// What one club does about one candidate.
+data Reaction { club: Club, candidate: Candidate, deed: Deed }
+
+// These are in the order that they're told.
+fn differences(before: News, after: News) -> List<Reaction> {
+  around_town((club, candidate) => u_turns_heard(before, after, club, candidate))
+    + around_town((club, candidate) => pardons(before, after, club, candidate))
+    + around_town((club, candidate) => approvals(before, after, club, candidate))
+    + around_town((club, candidate) => discoveries(before, after, club, candidate))
+}
+
+fn around_town(deeds: fn(Club, Candidate) -> List<Deed>) -> List<Reaction> {
+  var found = List<Reaction>()
   for club in Club.all {
     for candidate in Candidate.all {
-      who = words.name_in_sentence(candidate)
-      for cause in after.u_turns_heard_by(club, candidate) {
-        if before.u_turns_heard_by(club, candidate).has(cause) { continue }
-        hearers.add(club, "hear that {who} went back on {cause.project.name}.")
-      }
-
-      for conflict in contradictions_found(before, club, candidate) {
-        if not has_caught_any(after, club, candidate, conflict.causes)
-            and on_the_way.any(news => has_caught_any(news, club, candidate, conflict.causes)) {
-          forgivers.add(club, "forgive {who} over {words.resource(conflict.resource)}.")
-        }
-      }
-
-      // After a U-turn, a club may believe a pledge again, or be left with a smaller contradiction.
-      // Neither is news to it.
-      counted = before.counted_by(club, candidate)
-      for cause in after.counted_by(club, candidate) {
-        if cause.ally == club
-            and not counted.has(cause)
-            and not has_caught(after, club, candidate, cause) {
-          approvals.push(
-            "  + The {club.title} hear of {words.pledge(candidate, cause)}, and approve."
-          )
-        }
-      }
-
-      for conflict in contradictions_found(after, club, candidate) {
-        if conflict.causes.all(cause => counted.has(cause)) { continue }
-        finders.add(club, "find that {who} promised {words.contradiction(conflict)}!")
-      }
+      for deed in take deeds(club, candidate) { found.push(Reaction { club, candidate, deed }) }
     }
   }
 
-  hearers.lines("  ~ ") + forgivers.lines("  + ") + approvals + finders.lines("  ! ")
+  found
 }
 
-fn has_caught_any(news: News, club: Club, candidate: Candidate, causes: [Cause]) -> Bool {
-  causes.any(cause => has_caught(news, club, candidate, cause))
+fn u_turns_heard(before: News, after: News, club: Club, candidate: Candidate) -> List<Deed> {
+  after.u_turns_heard_by(club, candidate)
+    .filter(cause => not before.u_turns_heard_by(club, candidate).has(cause))
+    .map(cause => Deed.hears_u_turn(cause))
+}
+
+fn pardons(before: News, after: News, club: Club, candidate: Candidate) -> List<Deed> {
+  contradictions_found(before, club, candidate)
+    .filter(conflict => not has_caught_any(after, club, candidate, conflict.causes))
+    .map(conflict => Deed.forgives(conflict))
+}
+
+// A pledge that the club believes again after a U-turn isn't news to it.
+fn approvals(before: News, after: News, club: Club, candidate: Candidate) -> List<Deed> {
+  after.counted_by(club, candidate)
+    .filter(cause => {
+      cause.ally == club
+        and not before.counted_by(club, candidate).has(cause)
+        and not has_caught(after, club, candidate, cause)
+    })
+    .map(cause => Deed.approves(cause))
+}
+
+// A contradiction that a U-turn has only made smaller isn't news to the club.
+fn discoveries(before: News, after: News, club: Club, candidate: Candidate) -> List<Deed> {
+  contradictions_found(after, club, candidate)
+    .filter(conflict => {
+      counted = before.counted_by(club, candidate)
+      not conflict.causes.all(cause => counted.has(cause))
+    })
+    .map(conflict => Deed.finds(conflict))
 }
 
 // Clubs that do the same thing share a line.
-type Chorus { clubs_by_deed: Map<Text, List<Text>> }
+fn describe(changes: [Reaction]) -> List<Text> {
+  var clubs_by_wording = Map<(Char, Text), List<Text>>()
+  for reaction in changes {
+    clubs_by_wording.get_or_insert(wording(reaction), []).push(reaction.club.title)
+  }
 
-fn Chorus.new() -> Chorus { Chorus { clubs_by_deed: Map() } }
-
-fn Chorus.add(edit self, club: Club, deed: Str) {
-  @clubs_by_deed.get_or_insert(deed, []).push(club.title)
+  clubs_by_wording.map(((mark, deed), clubs) => {
+    words.wrapped("The {words.listed(clubs)} {deed}", "  {mark} ")
+  })
 }
 
-fn Chorus.lines(self, label: Str) -> List<Text> {
-  @clubs_by_deed.map((deed, clubs) => words.wrapped("The {words.listed(clubs)} {deed}", label))
+// The mark that begins the line, and the words that follow the clubs' names.
+fn wording(reaction: Reaction) -> (Char, Text) {
+  who = words.name_in_sentence(reaction.candidate)
+  match reaction.deed {
+    :hears_u_turn(cause) => ('~', "hear that {who} went back on {cause.project.name}.")
+    :forgives(conflict) => ('+', "forgive {who} over {words.resource(conflict.resource)}.")
+    :approves(cause) => ('+', "hear of {words.pledge(reaction.candidate, cause)}, and approve.")
+    :finds(conflict) => ('!', "find that {who} promised {words.contradiction(conflict)}!")
+  }
 }

@@ -291,11 +291,13 @@ spec fn have_met(before: News, after: News, first: Club, second: Club) -> Bool {
 }
 
 pub fn Campaign.play(edit self, move: Move) {
+  // These three say all that a move does.
   claim fails == (old @refusal(move) is not none)
   claim if fails { identical(self, old self) }
   claim if succeeds { is_played(old self, move, self) }
 
-  // By day, a pledge that's already been made only gets further at a meeting.
+  // This follows from `is_played`. It's kept as SPEC.md's own words for how news travels by day: a
+  // pledge that's already been made only gets further at a meeting.
   claim every at, before in old @news.pledges {
     every club: Club {
       if @news.pledges[at].is_known_to(club) and not before.is_known_to(club) {
@@ -304,7 +306,8 @@ pub fn Campaign.play(edit self, move: Move) {
     }
   }
 
-  // A club only hears of a U-turn by day if the candidate tells it, or at a meeting.
+  // Likewise, a club only hears of a U-turn by day if it's told, or at a meeting. This adds to
+  // `is_played` that it's the pledge's own candidate who tells it.
   claim every at, before in old @news.pledges {
     every club: Club {
       if @news.pledges[at].u_turn.is_known_to(club) and not before.u_turn.is_known_to(club) {
@@ -338,6 +341,9 @@ pub fn Campaign.play(edit self, move: Move) {
   @stage = if candidate == :rival { :turn(:player) } else { :night }
 }
 
+// `refusal` only finds one pledge that fits a U-turn, while `News.retract` changes every pledge of
+// the project. This says that they're the same. `play` needs it for two of Campaign's claims: that
+// nobody goes back on more than one pledge, and that no club hears of a U-turn before the pledge.
 proof fn is_the_only_pledge(pledges: [Pledge], project: Project, owner: Candidate, club: Club) {
   require pledges.count(pledge => pledge.cause.project == project) <= 1
   require any pledge in pledges {
@@ -349,6 +355,8 @@ proof fn is_the_only_pledge(pledges: [Pledge], project: Project, owner: Candidat
   }
 }
 
+// For Campaign's claim that nobody goes back on more than one pledge: a U-turn adds at most one to
+// its owner's retracted pledges, and none to the opponent's.
 proof fn retracts_just_one(
   before: News,
   after: News,
@@ -372,6 +380,7 @@ proof fn retracts_just_one(
   retracts_no_more(before.pledges, after.pledges, project, :rival)
 }
 
+// The induction behind `retracts_just_one`, and so for the same claim.
 proof fn retracts_no_more(before: [Pledge], after: [Pledge], project: Project, who: Candidate) {
   require after.size == before.size
   require every at, was in before {

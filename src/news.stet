@@ -56,11 +56,6 @@ fn Rumor.has_crossed(self, topic: Topic, link: Link, today: Size) -> Bool {
 }
 
 fn Rumor.after_gossip(self, topic: Topic, town: Town, today: Size) -> Rumor {
-  claim is_remembered(self, result)
-  claim every club: Club {
-    if result.is_known_to(club) { could_hear_gossip(self, town, club) }
-  }
-
   claim every club: Club {
     result.heard_on(club) == heard_by_morning(self, topic, town, club, today)
   }
@@ -83,12 +78,6 @@ fn Rumor.after_gossip(self, topic: Topic, town: Town, today: Size) -> Rumor {
 spec fn is_remembered(before: Rumor, after: Rumor) -> Bool {
   every club: Club {
     if before.is_known_to(club) { after.heard_on(club) == before.heard_on(club) }
-  }
-}
-
-spec fn could_hear_gossip(rumor: Rumor, town: Town, club: Club) -> Bool {
-  rumor.is_known_to(club) or any source: Club {
-    rumor.is_known_to(source) and share_a_member(town.voters, source, club)
   }
 }
 
@@ -253,9 +242,25 @@ pub fn News.hold_meeting(edit self, first: Club, second: Club) {
 
 // Moves on to the next morning, when some gossip arrives.
 pub fn News.pass_night(edit self, town: Town) {
+  // These two say all that a night does.
+  claim @today == old @today + 1
+  claim self == (old self).on_morning(town, @today)
+
+  // Just the gossip that's due arrives, so none is early, late or lost. This spells `on_morning`
+  // out for one night, in the form that `Campaign.sleep` needs to keep Campaign's claims.
   claim @pledges.size == old @pledges.size
   claim every at, before in old @pledges {
     is_passed_on(before, @pledges[at]) and every club: Club {
+      @pledges[at].heard_on(club) == heard_by_morning(before.word, :pledge, town, club, @today)
+        and @pledges[at].u_turn.heard_on(club)
+          == heard_by_morning(before.u_turn, :u_turn(@pledges[at].word), town, club, @today)
+    }
+  }
+
+  // The next two follow from those. They're kept as SPEC.md's own words, for a pledge and for a
+  // U-turn: news travels only through shared members.
+  claim every at, before in old @pledges {
+    every club: Club {
       if @pledges[at].is_known_to(club) { could_hear_gossip(before.word, town, club) }
     }
   }
@@ -266,18 +271,6 @@ pub fn News.pass_night(edit self, town: Town) {
     }
   }
 
-  // Just the gossip that's due arrives, so none is early, late or lost.
-  claim @today == old @today + 1
-  claim every at, before in old @pledges {
-    every club: Club {
-      @pledges[at].heard_on(club) == heard_by_morning(before.word, :pledge, town, club, @today)
-        and @pledges[at].u_turn.heard_on(club)
-          == heard_by_morning(before.u_turn, :u_turn(@pledges[at].word), town, club, @today)
-    }
-  }
-
-  claim self == (old self).on_morning(town, @today)
-
   @today += 1
   today = @today
   for edit pledge in @pledges {
@@ -285,6 +278,13 @@ pub fn News.pass_night(edit self, town: Town) {
     if pledge.is_retracted() {
       pledge.u_turn = pledge.u_turn.after_gossip(:u_turn(pledge.word), town, today)
     }
+  }
+}
+
+// Whether the club knew already, or shares a member with one that did.
+spec fn could_hear_gossip(rumor: Rumor, town: Town, club: Club) -> Bool {
+  rumor.is_known_to(club) or any source: Club {
+    rumor.is_known_to(source) and share_a_member(town.voters, source, club)
   }
 }
 

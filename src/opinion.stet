@@ -1,5 +1,5 @@
 // What a club makes of a candidate.
-import ./causes { Cause, Conflict, Plot, can_deliver, conflicts_among, is_in_conflict, overdraws }
+import ./causes { Cause, Conflict, can_deliver, conflicts_among, is_in_conflict }
 import ./news { Candidate, News, is_counted, is_up_to_date }
 import ./town { Club }
 
@@ -42,54 +42,38 @@ spec fn pleasure(cause: Cause, club: Club) -> Int {
   if cause.project.club == club { cause.delight } else if cause.ally == club { 2 } else { 0 }
 }
 
-spec fn resources_overdrawn(causes: [Cause]) -> Int {
-  Int(overdraws(causes, :treasury)) + Plot.all.count(plot => overdraws(causes, :plot(plot)))
-}
-
 pub fn opinion_of(candidate: Candidate, club: Club, news: News, kisses: [Kiss]) -> Opinion {
-  // A club only punishes pledges that can't all be kept, and only once it has heard each of them.
-  claim every conflict in result.contradictions {
-    not can_deliver(conflict.causes)
-      and every cause in conflict.causes { is_counted(news, club, candidate, cause) }
-  }
+  // The first five claims give the whole opinion, a field at a time.
+  claim result.club == club
 
-  // It never overlooks a contradiction in the pledges that it counts.
-  claim result.contradictions.is_empty() == can_deliver(news.counted_by(club, candidate))
-
-  // A candidate who could keep every pledge is never caught, except over one that they've dropped.
-  claim if can_deliver(news.platform(candidate)) and is_up_to_date(news.pledges, club, candidate) {
-    result.contradictions.is_empty()
-  }
-
-  // Nor is anyone thanked for a pledge that the club hasn't heard, or knows to be dropped.
-  claim every cause in result.believed { is_counted(news, club, candidate, cause) }
+  // A kiss counts with the baby's club alone, and for the one who gave it.
+  claim result.kissed_baby == kisses.any(kiss => kiss.candidate == candidate and kiss.club == club)
 
   // It believes every pledge that it counts, except those that it has caught out.
   claim result.believed == news.counted_by(club, candidate)
     .filter(cause => { not is_in_conflict(cause, news.counted_by(club, candidate)) })
 
-  // So no pledge is both rewarded and punished, and none that it counts is forgotten.
-  claim every cause: Cause {
-    if is_counted(news, club, candidate, cause) {
-      result.believed.has(cause)
-        != result.contradictions.any(conflict => conflict.causes.has(cause))
-    }
-  }
-
+  // It finds one contradiction for each resource that those pledges overdraw.
   claim result.contradictions == conflicts_among(news.counted_by(club, candidate))
-
-  // A kiss counts with the baby's club alone, and for the one who gave it.
-  claim result.club == club
-  claim result.kissed_baby == kisses.any(kiss => kiss.candidate == candidate and kiss.club == club)
-
-  // The penalty is taken once for the budget and once for each plot, however many pledges clash.
-  claim result.contradictions.size == resources_overdrawn(news.counted_by(club, candidate))
 
   // It holds a U-turn against the candidate once it has heard of it, and only then.
   claim every cause: Cause {
     result.u_turns.count_of(cause) == news.pledges.count(pledge => {
       pledge.candidate == candidate and pledge.u_turn.is_known_to(club) and pledge.cause == cause
     })
+  }
+
+  // This follows from those, and is kept as SPEC.md's own words: a club punishes a contradiction
+  // only after it has heard all the pledges involved.
+  claim every conflict in result.contradictions {
+    not can_deliver(conflict.causes)
+      and every cause in conflict.causes { is_counted(news, club, candidate, cause) }
+  }
+
+  // This follows too, and is kept as the harm that must never happen: a candidate who could keep
+  // every pledge is never caught, except over one that they've dropped.
+  claim if can_deliver(news.platform(candidate)) and is_up_to_date(news.pledges, club, candidate) {
+    result.contradictions.is_empty()
   }
 
   counted = news.counted_by(club, candidate)

@@ -1,5 +1,5 @@
 import ./causes { conflicts_among }
-import ./samples { after_the_babies, exposed_campaign, pick_move, play_out }
+import ./samples { after_the_babies, exposed_campaign, random_game, take_turn }
 import ./setup
 
 test "babies come first, and each is kissed once" {
@@ -60,14 +60,8 @@ test "any campaign reaches polling day, and leaves both candidates in a contradi
   seed: u64,
   choices: [u8; 22],
 ) {
-  var campaign = Campaign(setup.invent(seed)), turns = 0
-  favors_u_turns = each(false, true)
-  play_out(edit campaign, now => {
-    turns += 1
-    pick_move(now, choices[turns - 1], favors_u_turns)
-  })
-
-  expect turns == 2 * last_day and campaign.day() == polling_day
+  (campaign, moves) = random_game(seed, choices, favors_u_turns: each(false, true))
+  expect moves.size == 2 * last_day and campaign.day() == polling_day
   for candidate in Candidate.all {
     expect not conflicts_among(campaign.news.platform(candidate)).is_empty()
   }
@@ -75,14 +69,8 @@ test "any campaign reaches polling day, and leaves both candidates in a contradi
 
 test "a forecast on the last night is the count" (seed: u64) {
   var campaign = after_the_babies(seed)
-  while campaign.stage != :night or campaign.day() < last_day {
-    if campaign.stage == :night {
-      campaign.sleep()
-    } else {
-      campaign.play(campaign.legal_moves()[0])
-    }
-  }
-
+  while campaign.day() < last_day { take_turn(edit campaign, campaign.legal_moves()[0]) }
+  for _ in Candidate.all { campaign.play(campaign.legal_moves()[0]) }
   forecast = campaign.forecast()
   campaign.sleep()
   expect forecast == count_votes(campaign.setup.town, campaign.news, campaign.kisses)

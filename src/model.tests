@@ -5,7 +5,7 @@ import ./campaign { Campaign, Move }
 import ./causes { Cause, Plot, Resource }
 import ./ending
 import ./news { Candidate }
-import ./samples { pick_move, play_out }
+import ./samples { game_picked_by, random_game }
 import ./setup { Setup }
 import ./town { Club }
 
@@ -206,30 +206,20 @@ fn expected_ending(invented: Setup, turns: [Turn]) -> Text {
   "After the polls close, the gossip goes on.{entries}"
 }
 
-// Has the game itself play to polling day, with each choice picking one of the legal moves.
-fn played(
-  invented: Setup,
-  choices: [u8; 22],
-  pick: fn(Campaign, u8) -> Move,
-) -> (Campaign, List<Turn>) {
-  var campaign = Campaign(invented), turns = List<Turn>()
-  play_out(edit campaign, now => {
-    move = pick(now, choices[turns.size])
-    candidate: Candidate = if turns.size % 2 == 0 { :rival } else { :player }
-    turns.push(Turn { day: 1 + turns.size / 2, candidate, move })
-    move
+// Crake and the player take turns, and he goes first each day.
+fn turns_of(moves: [Move]) -> List<Turn> {
+  List.filled_by(moves.size, at => Turn {
+    day: 1 + at / 2,
+    candidate: if at % 2 == 0 { :rival } else { :player },
+    move: moves[at],
   })
-
-  (campaign, turns)
 }
 
 test "every club's vote is the model's" (seed: u64, choices: [u8; 22]) {
   invented = setup.invent(seed)
-  favors_u_turns = each(false, true)
-  (campaign, turns) =
-    played(invented, choices, (now, choice) => pick_move(now, choice, favors_u_turns))
+  (campaign, moves) = random_game(seed, choices, favors_u_turns: each(false, true))
   count = campaign.forecast()
-  for club, lead in leads(invented, turns) {
+  for club, lead in leads(invented, turns_of(moves)) {
     members = invented.town.voters.filter(voter => voter.home == club)
     won = members.count(voter => voter.leaning + lead > 0)
     vote = count.clubs[Int(club)]
@@ -239,11 +229,9 @@ test "every club's vote is the model's" (seed: u64, choices: [u8; 22]) {
 
 test "the ending is the model's" (seed: u64, choices: [u8; 22]) {
   invented = setup.invent(seed)
-  favors_u_turns = each(false, true)
-  (campaign, turns) =
-    played(invented, choices, (now, choice) => pick_move(now, choice, favors_u_turns))
+  (campaign, moves) = random_game(seed, choices, favors_u_turns: each(false, true))
   printed = ending.aftermath(invented.town, campaign.news)
-  expect printed.replace("\n  ", " ") == expected_ending(invented, turns)
+  expect printed.replace("\n  ", " ") == expected_ending(invented, turns_of(moves))
 }
 
 // Has one candidate pledge a resource early and then again at the last, with a U-turn on it among
@@ -270,8 +258,11 @@ test "the ending is the model's when a late U-turn is tangled up with other pled
   resource = each(Resource.treasury, :plot(:mill), :plot(:green))
   var rng = random.new(seed), choices = [u8(0); 22]
   for edit choice in choices { choice = u8(rng.below(256)) }
-  (campaign, turns) =
-    played(invented, choices, (now, choice) => pick_tangled_move(now, choice, schemer, resource))
+  (campaign, moves) = game_picked_by(
+    seed,
+    choices,
+    (now, choice) => pick_tangled_move(now, choice, schemer, resource),
+  )
   printed = ending.aftermath(invented.town, campaign.news)
-  expect printed.replace("\n  ", " ") == expected_ending(invented, turns)
+  expect printed.replace("\n  ", " ") == expected_ending(invented, turns_of(moves))
 }

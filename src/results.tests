@@ -1,18 +1,11 @@
 import ./causes { Project }
 import ./count { count_votes }
-import ./samples { after_the_babies, cause, chain_town, exposed_campaign, pick_move, play_out }
-import ./setup
+import ./samples { after_the_babies, cause, chain_town, exposed_campaign, random_game, take_turn }
 import ./town { Club }
 
 // Reads the printed count as a voter would, and works each club's vote out again from it.
 test "the printed reasons add up to each club's vote" (seed: u64, choices: [u8; 22]) {
-  var campaign = Campaign(setup.invent(seed)), turns = 0
-  favors_u_turns = each(false, true)
-  play_out(edit campaign, now => {
-    turns += 1
-    pick_move(now, choices[turns - 1], favors_u_turns)
-  })
-
+  (campaign, _) = random_game(seed, choices, favors_u_turns: each(false, true))
   blocks = explanation(campaign).split_text("\n\n").map(block => "{block}")
   expect blocks.size == Club.all.size
   var yours = 0, theirs = 0
@@ -82,13 +75,9 @@ test "a second club is only said not to have heard a pledge if it won't have by 
 ) {
   // Crake's pledge comes on any of the last eight days, and the other moves are other pledges.
   var campaign = after_the_babies(seed)
-  for _ in 0..days_waited % 8 {
-    for _ in Candidate.all {
-      other = campaign.legal_moves().first_where(move => move != :promise(project))
-      campaign.play(other else panic("there's another move"))
-    }
-
-    campaign.sleep()
+  for _ in 0..2 * (days_waited % 8) {
+    other = campaign.legal_moves().first_where(move => move != :promise(project))
+    take_turn(edit campaign, other else panic("there's another move"))
   }
 
   campaign.play(:promise(project))

@@ -1,6 +1,6 @@
 import ./causes { Project, conflicts_among }
 import ./count { count_votes }
-import ./samples { after_the_babies, play_out, replay }
+import ./samples { after_the_babies, play_out, replay, take_turn }
 import ./setup
 
 fn mover(campaign: Campaign) -> Candidate {
@@ -36,8 +36,7 @@ test "it kisses the baby that brings the most votes" (seed: u64) {
 test "a pledge is found out if it meets its contradiction on polling day, and not after" {
   var campaign = after_the_babies(1)
   for project in [Project.pond, :trout, :clock, :hall] {
-    campaign.play(:promise(project))
-    if campaign.stage == :night { campaign.sleep() }
+    take_turn(edit campaign, :promise(project))
   }
 
   expect campaign.day() == 6 and is_found_out(campaign, :rival, :promise(:hives))
@@ -131,8 +130,7 @@ fn last_turn(seed: u64, choices: [u8; 14]) -> Campaign {
   for choice in choices {
     is_crake = mover(campaign) == :rival
     moves = campaign.legal_moves().filter(move => move is :promise(_) or not is_crake)
-    campaign.play(moves[Int(choice) % moves.size])
-    if campaign.stage == :night { campaign.sleep() }
+    take_turn(edit campaign, moves[Int(choice) % moves.size])
   }
 
   campaign

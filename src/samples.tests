@@ -22,31 +22,33 @@ pub fn cause(project: Project, cost: Cost, ally: Club = :historians) -> Cause {
   Cause { project, cost, delight: 4, ally }
 }
 
+pub fn sleep_if_night(edit campaign: Campaign) {
+  if campaign.stage == :night { campaign.sleep() }
+}
+
+// Makes the move, and goes on to the next turn or to polling day.
+pub fn take_turn(edit campaign: Campaign, move: Move) {
+  campaign.play(move)
+  sleep_if_night(edit campaign)
+}
+
 // A campaign on the morning of the first day without babies.
 pub fn after_the_babies(seed: u64) -> Campaign {
   var campaign = Campaign(setup.invent(seed))
-  for baby in campaign.babies_left() {
-    campaign.play(:kiss(baby))
-    if campaign.stage == :night { campaign.sleep() }
-  }
-
+  for baby in campaign.babies_left() { take_turn(edit campaign, :kiss(baby)) }
   campaign
 }
 
 // Plays both sides until polling day.
 pub fn play_out(edit campaign: Campaign, choose: fn(Campaign) -> Move) {
-  while campaign.stage != :polling {
-    if campaign.stage == :night { campaign.sleep() } else { campaign.play(choose(campaign)) }
-  }
+  while campaign.stage != :polling { take_turn(edit campaign, choose(campaign)) }
 }
 
 // The player's turn on day 6 in town 1. Crake has just exposed the player's band and organ.
 pub fn exposed_campaign() -> Campaign {
   var campaign = after_the_babies(1)
-  for (rivals, players) in [(Project.pond, Project.band), (:hall, :organ)] {
-    campaign.play(:promise(rivals))
-    campaign.play(:promise(players))
-    campaign.sleep()
+  for project in [Project.pond, :band, :hall, :organ] {
+    take_turn(edit campaign, :promise(project))
   }
 
   campaign.play(:meet(:dancers, :choristers))
@@ -59,11 +61,31 @@ pub fn replay(seed: u64, moves: Str) -> Campaign {
   for line in moves.replace("\n", ",").split(',') {
     command = commands.parse(line)
     some(:play(move)) = command else panic("each line is a move")
-    campaign.play(move)
-    if campaign.stage == :night { campaign.sleep() }
+    take_turn(edit campaign, move)
   }
 
   campaign
+}
+
+// Plays a whole game, in which each choice picks the next move. Returns it on polling day, with the
+// moves that were made.
+pub fn game_picked_by(
+  seed: u64,
+  choices: [u8; 22],
+  pick: fn(Campaign, u8) -> Move,
+) -> (Campaign, List<Move>) {
+  var campaign = Campaign(setup.invent(seed)), moves = List<Move>()
+  play_out(edit campaign, now => {
+    move = pick(now, choices[moves.size])
+    moves.push(move)
+    move
+  })
+
+  (campaign, moves)
+}
+
+pub fn random_game(seed: u64, choices: [u8; 22], favors_u_turns: Bool) -> (Campaign, List<Move>) {
+  game_picked_by(seed, choices, (now, choice) => pick_move(now, choice, favors_u_turns))
 }
 
 // Picks a legal move. Picked evenly, most are meetings, which soon leave none for a U-turn. So

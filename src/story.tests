@@ -1,5 +1,5 @@
 import ./causes { Project }
-import ./samples { after_the_babies, cause, chain_town, exposed_campaign }
+import ./samples { after_the_babies, cause, chain_town, exposed_campaign, sleep_if_night }
 import ./setup
 
 fn tell(edit campaign: Campaign, move: Move) -> Text {
@@ -7,7 +7,7 @@ fn tell(edit campaign: Campaign, move: Move) -> Text {
   :turn(candidate) = campaign.stage else panic("it's nobody's turn")
   campaign.play(move)
   text = move_made(candidate, move, before, campaign)
-  if campaign.stage == :night { campaign.sleep() }
+  sleep_if_night(edit campaign)
   text
 }
 

@@ -1,4 +1,4 @@
-import ./samples { after_the_babies, exposed_campaign, pick_move }
+import ./samples { after_the_babies, exposed_campaign, pick_move, sleep_if_night }
 import ./setup
 
 test "the map shows every link, and fits in 80 columns" (seed: u64) {
@@ -100,7 +100,7 @@ test "if only gossip moves, each club hears on the day that the news shows" (
       .filter(line => line.starts_with("You ") or line.starts_with("Crake "))
       .map(row => row.words().map(cell => if cell is "!" | "-" { "*" } else { "{cell}" }))
     expect shown.map(row => copy row[3..]) == days_by_waiting(campaign)
-    if campaign.stage == :night { campaign.sleep() }
+    sleep_if_night(edit campaign)
   }
 }
 

@@ -56,14 +56,14 @@ test "a pledge that was caught and then forgiven can still get away" {
 }
 
 // The vote and the ending, after Crake and the player have made these moves in turn.
-fn finish(seed: u64, moves: Str) -> (Text, Text) {
+fn replayed_result(seed: u64, moves: Str) -> (Text, Text) {
   campaign = replay(seed, moves)
   vote = declaration(campaign.forecast(), campaign.setup.name)
   (vote.cut_text(", of ").0, aftermath(campaign.setup.town, campaign.news))
 }
 
 test "the ending tells of a third pledge for a plot, though the first two were caught" {
-  (vote, ending) = finish(7, """
+  (vote, ending) = replayed_result(7, """
     kiss a, kiss b, kiss c, kiss d, kiss e, kiss h, promise lights, promise band
     promise pond, promise hall, promise clover, meet g d, meet a d, promise manure
     promise pitch, promise museum, promise orchard, promise clock
@@ -78,7 +78,7 @@ test "the ending tells of a third pledge for a plot, though the first two were c
 }
 
 test "the ending has an entry for the budget, and then one for a plot" {
-  (vote, ending) = finish(3, """
+  (vote, ending) = replayed_result(3, """
     kiss g, kiss h, kiss b, kiss c, kiss d, kiss e, promise pageant, promise railway
     meet a b, promise museum, promise pond, promise hall, promise manure, promise organ
     meet c d, promise pitch, promise hives, meet f h, promise orchard, meet c f
@@ -95,7 +95,7 @@ test "the ending has an entry for the budget, and then one for a plot" {
 }
 
 test "the ending says that everything came out when no pledge got away" {
-  (vote, ending) = finish(0, """
+  (vote, ending) = replayed_result(0, """
     kiss d, kiss e, kiss a, kiss h, kiss b, kiss g, meet a b, promise pageant
     promise trout, promise hall, promise clover, promise organ, promise railway, promise pond
     promise museum, promise manure, meet c g, promise orchard, promise ballroom, meet d h

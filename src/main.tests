@@ -1,7 +1,8 @@
 // These tests run the real main on a simulated machine.
 import server/scenarios { becomes_true, run_command, start_command }
+import ./games/helpers { answer, day_of, transcript, vote_and_ending }
 
-fn with_game(scene: fn()) { scenarios.run(main, autostart: false, scene) }
+pub fn with_game(scene: fn()) { scenarios.run(main, autostart: false, scene) }
 
 test "a seed picks the town" with scenarios {
   with_game(() => {
@@ -43,84 +44,6 @@ test "bytes that aren't text are a mistake, and the end of the input is a withdr
     expect result.exit_code == 0 and result.stderr == ""
     expect result.stdout.ends_with("Type help to list them.\n\n{manual.farewell}\n")
   })
-}
-
-// Plays a whole game, typing the moves that the commas separate. Returns the vote and the ending.
-fn finish(options: Str, moves: Str) -> (Text, Text) {
-  printed = run_command(options, input: "{moves.replace(",", "\n")}\n").stdout
-  [.., declaration, ending] = printed.trim_end().split_text("\n\n").list() else panic("no count")
-  (declaration.cut_text(", of ").0, ending)
-}
-
-test "of two clubs that smell a rat on one day, the ending names the first in the alphabet"
-    with scenarios {
-  with_game(() => {
-    (vote, ending) = finish(
-      "--seed 11 --easy",
-      """
-        kiss engineers, kiss footballers, kiss historians, promise railway, promise organ
-        promise hives, promise trout, meet choristers gardeners, meet beekeepers choristers
-        promise ballroom, promise manure
-        """,
-    )
-    expect vote == "You 121, Crake 96"
-    expect ending == """
-      After the polls close, the gossip goes on.
-        You promised 140k of a 100k budget for organ, trout and manure, and got away
-        with trout. The Beekeepers are the first to smell a rat, 3 days too late.
-      """
-  })
-}
-
-test "the ending names the pledges that got away in the order they were made" with scenarios {
-  with_game(() => {
-    (vote, ending) = finish(
-      "--seed 108 --easy",
-      """
-        kiss anglers, kiss gardeners, kiss historians, promise pond, promise organ, promise ballroom
-        meet gardeners historians, promise railway, promise clover, promise manure, promise trout
-        """,
-    )
-    expect vote == "You 61, Crake 204"
-    expect ending == """
-      After the polls close, the gossip goes on.
-        You promised 200k of a 100k budget for organ, clover, manure and trout, and
-        got away with manure and trout. The Anglers are the first to smell a rat, 1
-        day too late.
-      """
-  })
-}
-
-test "the ending singles out no pledge when they all got away" with scenarios {
-  with_game(() => {
-    (vote, ending) = finish(
-      "--seed 0 --easy",
-      """
-        map, kiss dancers, kiss historians, kiss gardeners, promise trout, promise railway
-        promise museum, promise clover, meet beekeepers gardeners, meet footballers gardeners
-        promise ballroom, promise clock
-        """,
-    )
-    expect vote == "You 166, Crake 57"
-    expect ending == """
-      After the polls close, the gossip goes on.
-        You promised 150k of a 100k budget for trout, clover and clock. The Engineers
-        are the first to smell a rat, 1 day too late.
-      """
-  })
-}
-
-// What's printed in answer to the line after the earlier ones, with single spaces for all its
-// spacing.
-fn answer(options: Str, earlier: Str, line: Str) -> Text {
-  before = transcript(options, earlier)
-  after = transcript(options, "{earlier},{line}")
-  after.strip_prefix(before).map(rest => "{rest.trim()}") else panic("a game repeats itself")
-}
-
-fn transcript(options: Str, moves: Str) -> Text {
-  printed = run_command(options, input: "{moves.replace(",", "\n")}\n").stdout
-  printed.trim_end().trim_suffix(manual.farewell).words().list().join(" ")
 }
 
 const caught_over_clover = """
@@ -216,7 +139,7 @@ test "a club that a U-turn doesn't reach still catches the pledge out" with scen
     expect polling_day.contains(
       "Choristers find that you promised Goose Green for pitch and orchard!"
     )
-    (vote, ending) = finish("--seed 13 --easy", moves)
+    (vote, ending) = vote_and_ending("--seed 13 --easy", moves)
     expect vote == "You 95, Crake 154"
     expect ending == """
       After the polls close, the gossip goes on.
@@ -240,7 +163,7 @@ test "a U-turn that leaves too much pledged is only heard, and not forgiven" wit
         + "~ The Beekeepers hear that you went back on clock. === Day 11 of 11 ==="
     )
     (vote, ending) =
-      finish("--seed 111 --easy", "{moves}, retract clock beekeepers, promise museum")
+      vote_and_ending("--seed 111 --easy", "{moves}, retract clock beekeepers, promise museum")
     expect vote == "You 81, Crake 156"
     expect ending == """
       After the polls close, the gossip goes on.
@@ -269,9 +192,10 @@ test "a U-turn is refused with no meeting left, and the game ends as it would ha
       """
     expect answer(options, moves, "retract trout anglers")
       == "You've called all 2 of your meetings."
-    result = finish(options, "{moves}, retract trout anglers, promise ballroom, promise clock")
+    result =
+      vote_and_ending(options, "{moves}, retract trout anglers, promise ballroom, promise clock")
     expect result.0 == "You 166, Crake 57"
-    expect result == finish(options, "{moves}, promise ballroom, promise clock")
+    expect result == vote_and_ending(options, "{moves}, promise ballroom, promise clock")
   })
 }
 
@@ -287,12 +211,6 @@ test "try goes by the speed of a U-turn" with scenarios {
         + "Dancers, Engineers, Gardeners and Historians hear that you went back on museum. "
         + "+ The Beekeepers, Choristers and Engineers forgive you over Goose Green."
   })
-}
-
-// What a transcript has under this day's heading.
-fn day_of(printed: Str, heading: Str) -> Text {
-  rest = printed.cut_text("=== {heading} === ").1 else panic("the game gets that far")
-  rest.cut_text(" ===").0
 }
 
 test "a U-turn crosses a line marked 2 overnight, and is forgiven by polling day" with scenarios {
@@ -313,7 +231,7 @@ test "a U-turn crosses a line marked 2 overnight, and is forgiven by polling day
       "~ The Choristers hear that you went back on museum. "
         + "+ The Choristers forgive you over Goose Green."
     )
-    expect finish(options, moves).0 == "You 126, Crake 163"
+    expect vote_and_ending(options, moves).0 == "You 126, Crake 163"
   })
 }
 
@@ -333,7 +251,7 @@ test "a U-turn on the last day can reach another club in time" with scenarios {
       "~ The Engineers hear that you went back on pageant. "
         + "+ The Engineers forgive you over the budget."
     )
-    (vote, ending) = finish(options, moves)
+    (vote, ending) = vote_and_ending(options, moves)
     expect vote == "You 60, Crake 195"
     expect players_entries(ending)
       == ["You went back on pageant. The Historians hear of it 3 days too late."]
@@ -350,7 +268,7 @@ test "the club that wanted the cause hears sooner too, and takes off its points"
     polling_day = day_of(transcript(options, moves), "Polling day")
     expect polling_day.starts_with("~ The Anglers and Dancers hear that you went back on band.")
     expect polling_day.contains("-2 went back on a live band every Saturday Crake +2 kissed Dot")
-    (vote, ending) = finish(options, moves)
+    (vote, ending) = vote_and_ending(options, moves)
     expect vote == "You 47, Crake 166"
     expect players_entries(ending) == []
   })
@@ -366,134 +284,10 @@ test "the news, the forecast and the ending go by the speed of a U-turn" with sc
     told = answer(options, moves, "retract pitch anglers")
     expect told.contains("You pitch U-turn * 12 * . 12 . 12 . You")
     expect told.contains("You 80 votes forecast")
-    (vote, ending) = finish(options, "{moves}, retract pitch anglers, promise hall")
+    (vote, ending) = vote_and_ending(options, "{moves}, retract pitch anglers, promise hall")
     expect vote == "You 84, Crake 165"
     expect players_entries(ending)
       == ["You went back on pitch. The Footballers hear of it 3 days too late."]
-  })
-}
-
-test "a club that has only heard a clash with a retracted pledge doesn't smell the rat"
-    with scenarios {
-  with_game(() => {
-    (vote, ending) = finish(
-      "--seed 2306",
-      """
-        kiss historians, kiss footballers, kiss gardeners, promise clover, promise pageant
-        promise orchard, retract orchard gardeners, promise ballroom, promise trout
-        meet choristers dancers, promise hives
-        """,
-    )
-    expect vote == "You 67, Crake 166"
-    expect ending == """
-      After the polls close, the gossip goes on.
-        Crake promised Goose Green for pond and pitch. The Footballers are the first
-        to smell a rat, 1 day too late.
-      """
-  })
-}
-
-test "the delay runs until a club has heard enough of the listed pledges" with scenarios {
-  with_game(() => {
-    (vote, ending) = finish(
-      "--seed 3205 --easy",
-      """
-        kiss dancers, kiss gardeners, kiss historians, promise pond, promise trout, promise museum
-        promise clock, promise lights, retract clock footballers, promise manure, promise hall
-        """,
-    )
-    expect vote == "You 85, Crake 174"
-    expect ending == """
-      After the polls close, the gossip goes on.
-        You promised 140k of a 100k budget for trout, lights and manure. The Anglers
-        are the first to smell a rat, 2 days too late.
-        Crake promised 130k of a 100k budget for organ and band. The Anglers are the
-        first to smell a rat, 1 day too late.
-        Crake promised Mill Field for railway and ballroom. The Dancers are the first
-        to smell a rat, 1 day too late.
-        Crake promised Goose Green for orchard and pitch. The Anglers are the first
-        to smell a rat, 1 day too late.
-      """
-  })
-}
-
-test "a retracted pledge doesn't help a club to find the one that got away" with scenarios {
-  with_game(() => {
-    (vote, ending) = finish(
-      "--seed 2762 --easy",
-      """
-        kiss footballers, kiss choristers, kiss dancers, promise hives, promise railway
-        promise clover, promise manure, promise trout, meet engineers footballers, promise clock
-        retract trout beekeepers
-        """,
-    )
-    expect vote == "You 71, Crake 168"
-    expect ending == """
-      After the polls close, the gossip goes on.
-        You promised 140k of a 100k budget for clover, manure and clock, and got away
-        with clock. The Engineers are the first to smell a rat, 1 day too late.
-        You went back on trout. The Anglers hear of it 1 day too late.
-        Crake promised Mill Field for orchard and ballroom. The Engineers are the
-        first to smell a rat, 1 day too late.
-      """
-  })
-}
-
-test "the ending tells of a contradiction that only came out along with a retracted pledge"
-    with scenarios {
-  with_game(() => {
-    (vote, ending) = finish(
-      "--seed 1587 --easy",
-      """
-        kiss dancers, kiss beekeepers, kiss historians, promise band, promise railway, promise hall
-        promise clock, meet historians anglers, promise orchard, retract hall engineers
-        promise hives
-        """,
-    )
-    expect vote == "You 131, Crake 100"
-    expect ending == """
-      After the polls close, the gossip goes on.
-        You promised Goose Green for orchard and hives, but only the clash with hall
-        came out. The Beekeepers are the first to learn the truth, 2 days too late.
-      """
-  })
-}
-
-test "an overdrawn budget that no club has heard in full comes before the U-turn's entry"
-    with scenarios {
-  with_game(() => {
-    (vote, ending) = finish(
-      "--seed 1185 --easy",
-      """
-        kiss beekeepers, kiss gardeners, kiss historians, promise pond, promise museum
-        promise pageant, promise lights, promise trout, meet engineers footballers
-        retract pageant anglers, promise clock
-        """,
-    )
-    expect vote == "You 110, Crake 119"
-    expect ending == """
-      After the polls close, the gossip goes on.
-        You promised 140k of a 100k budget for lights, trout and clock, but only the
-        clash with pageant came out. The Engineers are the first to learn the truth,
-        3 days too late.
-        You went back on pageant. The Historians hear of it 1 day too late.
-      """
-  })
-}
-
-test "there's no entry if nothing got away and a club has heard enough to overdraw the budget"
-    with scenarios {
-  with_game(() => {
-    (vote, ending) = finish(
-      "--seed 1407 --easy",
-      """
-        kiss gardeners, kiss historians, kiss footballers, promise clock, promise railway
-        promise organ, retract clock historians, promise hall, promise orchard, promise clover
-        promise manure
-        """,
-    )
-    expect vote == "You 75, Crake 156"
-    expect ending == "Every contradiction came out before the vote."
   })
 }
 
@@ -524,7 +318,7 @@ test "Crake's U-turn is heard and forgiven, and hides a contradiction of his" wi
         + "~ The Beekeepers hear that Crake went back on organ. "
         + "+ The Beekeepers forgive Crake over the budget."
     )
-    (vote, ending) = finish(options, moves)
+    (vote, ending) = vote_and_ending(options, moves)
     expect vote == "You 97, Crake 134"
     expect ending == """
       After the polls close, the gossip goes on.
@@ -532,29 +326,6 @@ test "Crake's U-turn is heard and forgiven, and hides a contradiction of his" wi
         the clash with organ came out. The Gardeners are the first to learn the
         truth, 1 day too late.
         Crake went back on organ. The Choristers hear of it 1 day too late.
-      """
-  })
-}
-
-test "each candidate's U-turn has its entry after that candidate's others" with scenarios {
-  with_game(() => {
-    (vote, ending) = finish(
-      "--seed 1646",
-      """
-        kiss engineers, kiss footballers, kiss historians, promise ballroom
-        meet dancers footballers, promise pond, retract pond historians, promise railway
-        promise clover, promise manure, promise lights
-        """,
-    )
-    expect vote == "You 75, Crake 152"
-    expect ending == """
-      After the polls close, the gossip goes on.
-        You promised 130k of a 100k budget for clover, manure and lights. The
-        Choristers are the first to smell a rat, 3 days too late.
-        You went back on pond. The Anglers hear of it 3 days too late.
-        Crake promised 120k of a 100k budget for pageant, trout and band. The
-        Beekeepers are the first to smell a rat, 2 days too late.
-        Crake went back on clock. The Engineers hear of it 1 day too late.
       """
   })
 }
@@ -569,7 +340,7 @@ test "Crake makes the only pledge that gossip won't expose, though he loses by i
       """
     expect day_of(transcript(options, moves), "Day 11 of 11")
       .contains("Crake promises the Choristers an organ that stays in tune, for 50k.")
-    (vote, ending) = finish(options, moves)
+    (vote, ending) = vote_and_ending(options, moves)
     expect vote == "You 123, Crake 120"
     expect ending == "Every contradiction came out before the vote."
   })

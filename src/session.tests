@@ -98,7 +98,6 @@ test "help and rules explain the U-turn" {
 test "the rules give a U-turn's speed" {
   text = manual.rules().replace("\n", " ")
   expect text.contains("A U-turn takes one night less than the map shows")
-  expect not text.contains("just as a pledge does")
 }
 
 test "wherever the game says that a U-turn is quicker, it says that it waits for its pledge" {

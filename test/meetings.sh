@@ -28,7 +28,6 @@ expect_exposures() {
   [ "$towns" -ge "$least" ]
 }
 
-# He manages 48 and 59, and managed 51 and 59 before he could spend a meeting on a U-turn. With those
-# meetings called between arbitrary clubs, it was 20 and 35.
+# He manages 48 and 59. Meetings between arbitrary clubs manage about 20 and 35.
 expect_exposures 45
 expect_exposures 54 --easy

@@ -3,14 +3,11 @@ import server/scenarios
 import ../main { with_game }
 import ./helpers { answer }
 
-test "the map keeps its numbers, and its key says that a U-turn is quicker" with scenarios {
+test "the map gives each club's votes, and the nights on each line" with scenarios {
   with_game(() => {
     shown = answer("--seed 0 --easy", "", "map")
     expect shown.contains("Anglers (21) -----3- Dancers (30)")
-    expect shown.ends_with(
-      "cross it. A U-turn takes one night less, but never arrives before its pledge. "
-        + "Your move: kiss BABY, or help."
-    )
+    expect shown.ends_with(". Your move: kiss BABY, or help.")
   })
 }
 

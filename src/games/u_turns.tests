@@ -40,7 +40,8 @@ test "a U-turn that's refused or only tried changes nothing" with scenarios {
   })
 }
 
-test "a U-turn is refused with no meeting left, and the game ends as it would have" with scenarios {
+test "a U-turn is refused with no meeting left, and makes no difference to the result"
+    with scenarios {
   with_game(() => {
     options = "--seed 0 --easy"
     moves = """
@@ -155,7 +156,8 @@ test "a club that a U-turn doesn't reach still catches the pledge out" with scen
   })
 }
 
-test "the club that wanted the cause hears sooner too, and takes off its points" with scenarios {
+test "the club that wanted the cause takes off its points if it hears on polling day"
+    with scenarios {
   with_game(() => {
     options = "--seed 18 --easy"
     moves = """
@@ -246,7 +248,8 @@ test "the map's key says that a U-turn waits for its pledge, as this one does" w
       """
     expect day_of(transcript(options, moves), "Day 10 of 11")
       .contains("You organ U-turn . . . . . 12 * 11 ")
-    expect answer(options, moves, "map")
-      .contains("A U-turn takes one night less, but never arrives before its pledge. Your move:")
+    expect answer(options, moves, "map").contains(
+      "cross it. A U-turn takes one night less, but never arrives before its pledge. Your move:"
+    )
   })
 }

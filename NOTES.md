@@ -20,9 +20,10 @@ None.
    each in the order budget, Mill Field, Goose Green, U-turn.
    - An entry for a resource that a candidate has overdrawn lists all their pledges of it. A
      retracted pledge is no longer theirs: it isn't listed or added up, and can't get away.
-   - A resource has an entry if any of those got away. No pledge is said to have if a club has it
-     caught out (`!` in the news table) on polling day. If only some got away, it adds "and got away
-     with" and those, in the order they were made. Its club is the first to "smell a rat".
+   - A resource has an entry if any of those got away. If only some did, it adds "and got away with"
+     and those, in the order they were made. Its club is the first to "smell a rat". The ending
+     never says that a pledge got away if a club has it caught out (`!` in the news table) on
+     polling day.
    - If none got away, it has one just if no club has heard enough of them to overdraw the
      resource. It adds "but only the clash with" and the retracted pledge, and its club is the first
      to "learn the truth".

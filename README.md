@@ -67,9 +67,10 @@ then you make one, and nobody may pass. The first four lines here are moves, and
 | `poll` | see how each club is set to vote, and why |
 | `rules`, `help`, `quit` | read the rules, list the commands, or leave |
 
-**Votes.** Each voter votes with one of the town's eight clubs, and the more points you have with a
-club, the more of its votes you get. A kiss earns 2 points with the baby's club alone. A pledge
-earns points with the club that wants it, and 2 with a second club once word gets there.
+**Votes.** The town has eight clubs. Each voter votes with their home club, and some carry news to a
+second one. The more points you have with a club, the more of its votes you get. A kiss earns 2
+points with the baby's club alone. A pledge is made in front of the club that wants it, and earns
+points there at once, and 2 with a second club when word gets to it.
 
 **Gossip.** News travels by night between clubs that share members. A pledge takes four nights to
 cross when they share one, three when they share two, and two when they share three.

@@ -11,17 +11,20 @@ import ./town { Club }
 
 data Turn { day: Int, candidate: Candidate, move: Move }
 
-// When each club first knows of the pledge or U-turn in turn `made`, be that before the polls or
-// after.
-fn days_known(invented: Setup, turns: [Turn], made: Int, origin: Club) -> Map<Club, Int> {
-  // For a U-turn, this is when each club first knows of the pledge.
+// The day on which each club first knows of something, and the first morning on which it does. A
+// club that's told during the day only has it the next morning.
+data Spread { days: Map<Club, Int>, mornings: Map<Club, Int> }
+
+// How the pledge or U-turn in turn `made` spreads, be that before the polls or after.
+fn spread(invented: Setup, turns: [Turn], made: Int, origin: Club) -> Spread {
+  // For a U-turn, this is the first morning on which each club knows of the pledge.
   var pledged: Map<Club, Int>? = none
   if turns[made].move is :retract(project, _) {
     at = turns.find_where(turn => turn.move == :promise(project)) else panic("it was promised")
-    pledged = days_known(invented, turns, at, project.club)
+    pledged = spread(invented, turns, at, project.club).mornings
   }
 
-  var known = Map<Club, Int>(), day = 0
+  var known = Map<Club, Int>(), mornings = Map<Club, Int>(), day = 0
   while known.size < Club.all.size {
     day += 1
     for source, since in copy known {
@@ -37,7 +40,10 @@ fn days_known(invented: Setup, turns: [Turn], made: Int, origin: Club) -> Map<Cl
           since + max(5 - shared, 1)
         }
 
-        if day >= due { known[club] = day }
+        if day >= due {
+          known[club] = day
+          mornings[club] = day
+        }
       }
     }
 
@@ -52,7 +58,15 @@ fn days_known(invented: Setup, turns: [Turn], made: Int, origin: Club) -> Map<Cl
     }
   }
 
-  known
+  for club, since in known {
+    if not mornings.has(club) { mornings[club] = since + 1 }
+  }
+
+  Spread { days: known, mornings }
+}
+
+fn days_known(invented: Setup, turns: [Turn], made: Int, origin: Club) -> Map<Club, Int> {
+  spread(invented, turns, made, origin).days
 }
 
 // When each club first knows of the U-turn on this cause. It's empty if none was made.
@@ -252,17 +266,28 @@ fn pick_tangled_move(now: Campaign, choice: u8, schemer: Candidate, resource: Re
   wanted[Int(choice) % wanted.size]
 }
 
+fn tangled_game(seed: u64, schemer: Candidate, resource: Resource) -> (Campaign, List<Move>) {
+  var rng = random.new(seed), choices = [u8(0); 22]
+  for edit choice in choices { choice = u8(rng.below(256)) }
+  game_picked_by(seed, choices, (now, choice) => pick_tangled_move(now, choice, schemer, resource))
+}
+
 test "the ending is the model's when a late U-turn is tangled up with other pledges" (seed: u64) {
   invented = setup.invent(seed)
   schemer = each(Candidate.all)
   resource = each(Resource.treasury, :plot(:mill), :plot(:green))
-  var rng = random.new(seed), choices = [u8(0); 22]
-  for edit choice in choices { choice = u8(rng.below(256)) }
-  (campaign, moves) = game_picked_by(
-    seed,
-    choices,
-    (now, choice) => pick_tangled_move(now, choice, schemer, resource),
-  )
+  (campaign, moves) = tangled_game(seed, schemer, resource)
   printed = ending.aftermath(invented.town, campaign.news)
   expect printed.replace("\n  ", " ") == expected_ending(invented, turns_of(moves))
+}
+
+// Crake's U-turn is due at the Gardeners on the morning of day 11, but they only hear of the pitch
+// at that day's meeting. So they have no U-turn to tell the Footballers there.
+test "the model too has a U-turn wait a night for a pledge that a meeting brings" {
+  invented = setup.invent(26)
+  (campaign, moves) = tangled_game(26, :player, :treasury)
+  expect moves[18] == :retract(:pitch, :anglers) and moves[20] == :meet(:footballers, :gardeners)
+  expected = expected_ending(invented, turns_of(moves))
+  expect expected.ends_with("Crake went back on pitch. The Footballers hear of it 1 day too late.")
+  expect ending.aftermath(invented.town, campaign.news).replace("\n  ", " ") == expected
 }
